@@ -1,0 +1,45 @@
+// One bus: where it is, what it's doing and who is on it.
+import ./route { Capacity }
+
+pub table Activity | is_moving: Bool {
+  driving          | true
+  unloading        | false
+  loading          | false
+}
+
+// The people on a bus, as indexes of their trips.
+pub type Cabin { pub readonly capacity: Capacity, pub readonly riders: List<Size> = [] }
+  claim @riders.size <= @capacity
+
+pub fn Cabin.new(capacity: Capacity) -> Cabin { Cabin { capacity } }
+
+pub fn Cabin.has_room(self) -> Bool { @riders.size < @capacity }
+
+pub fn Cabin.add(edit self, rider: Size) {
+  proved require @has_room()
+
+  @riders.push(rider)
+}
+
+pub fn Cabin.remove_first(edit self, is_leaving: fn(Size) -> Bool) -> Size? {
+  @riders.remove(try @riders.find_where(rider => is_leaving(rider)))
+}
+
+pub data Bus {
+  cabin: Cabin,
+  activity: Activity,
+  // The stop that it's at or heading for, and when it got there or will.
+  stop: Size,
+  reaches_stop_at: Size,
+  // It does nothing more until this time.
+  busy_until: Size,
+}
+
+pub fn Bus.head_for(edit self, stop: Size, arrival: Size, activity: Activity) {
+  @activity = activity
+  @stop = stop
+  @reaches_stop_at = arrival
+  @busy_until = arrival
+}
+
+pub fn Bus.seconds_from_stop(self, now: Size) -> Size { max(@reaches_stop_at - now, 0) }

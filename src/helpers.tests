@@ -1,0 +1,20 @@
+import ./demand { Rider }
+import ./route { BusCount, Capacity, Route, Service, Stop }
+
+// Six stops, 100 seconds apart. It takes 3 seconds to board and 1 to get off.
+pub fn hexagon(buses: BusCount, capacity: Capacity) -> Route {
+  Route {
+    stops: List.filled_by(6, at => Stop {
+      name: "Stop {at}",
+      riders_per_hour: 60,
+      draw: 1,
+      seconds_to_next: 100,
+    }),
+    service: Service { buses, capacity, seconds_to_board: 3, seconds_to_alight: 1, hours: 1 },
+  }
+}
+
+// People who are there when the day begins.
+pub fn crowd(count: Size, origin: Size, destination: Size) -> List<Rider> {
+  List.filled(count, Rider { origin, destination, appeared: 0 })
+}

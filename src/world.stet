@@ -1,0 +1,105 @@
+// One copy of the route, which moves a second at a time. There's no chance in here: buses bunch
+// only because each passenger takes time to get on and off.
+import ./bus { Bus, Cabin }
+import ./demand { Rider }
+import ./route { Route }
+import ./trip { Trip }
+
+// `queue` has the indexes of the trips that are waiting at a stop, with the next to board first.
+pub data Platform { queue: Deque<Size> = Deque() }
+
+pub type World {
+  pub readonly route: Route,
+  pub readonly now: Size = 0,
+  // Everyone who has turned up, in that order.
+  pub readonly trips: List<Trip> = [],
+  pub readonly platforms: List<Platform>,
+  pub readonly buses: List<Bus>,
+}
+
+// The day begins with nobody waiting, and the buses empty and evenly spaced.
+pub fn World.new(route: Route) -> World {
+  count = route.service.buses
+  World {
+    route,
+    platforms: List.filled(route.stops.size, Platform {}),
+    buses: List.filled_by(count, number => bus_at(route, number * route.length() / count)),
+  }
+}
+
+fn bus_at(route: Route, position: Int) -> Bus {
+  var stop: Size = 0, stop_position = 0
+  while stop_position < position {
+    stop_position += route.stops[stop].seconds_to_next
+    stop = route.stop_after(stop)
+  }
+
+  arrival = stop_position - position
+  Bus {
+    cabin: Cabin.new(route.service.capacity),
+    activity: :driving,
+    stop,
+    reaches_stop_at: arrival,
+    busy_until: arrival,
+  }
+}
+
+// How far around the loop a bus is, in seconds of driving from the first stop.
+pub fn World.position_of(self, bus: Bus) -> Int {
+  (@route.position_of(bus.stop) - bus.seconds_from_stop(@now)).floor_mod(@route.length())
+}
+
+pub fn World.waiting_count(self) -> Int { @platforms.sum(platform => Int(platform.queue.size)) }
+
+pub fn World.riding_count(self) -> Int { @buses.sum(bus => Int(bus.cabin.riders.size)) }
+
+pub fn World.is_empty(self) -> Bool { @waiting_count() == 0 and @riding_count() == 0 }
+
+// Runs one second, in which these people turn up.
+pub fn World.step(edit self, newcomers: [Rider]) {
+  for rider in newcomers {
+    @platforms[rider.origin].queue.push_back(@trips.size)
+    @trips.push(Trip.new(rider))
+  }
+
+  for number in 0..@buses.size {
+    while @buses[number].busy_until <= @now { @act(number) }
+  }
+
+  @now += 1
+}
+
+// Has a bus that's free start on its next job, or go on to its next activity.
+fn World.act(edit self, number: Size) {
+  match @buses[number].activity {
+    :driving => @buses[number].activity = :unloading
+    :unloading => if not @deliver_one(number) { @buses[number].activity = :loading }
+    :loading => if not @board_one(number) { @drive_on(number) }
+  }
+}
+
+// Returns false if nobody else wants this stop.
+fn World.deliver_one(edit self, number: Size) -> Bool {
+  edit bus = @buses[number]
+  stop = bus.stop
+  rider = bus.cabin.remove_first(each => @trips[each].rider.destination == stop) else return false
+  @trips[rider].get_off(stop, @now)
+  bus.busy_until = @now + @route.service.seconds_to_alight
+  true
+}
+
+// Returns false if the bus is full, or nobody is waiting.
+fn World.board_one(edit self, number: Size) -> Bool {
+  edit bus = @buses[number]
+  if not bus.cabin.has_room() { return false }
+  rider = @platforms[bus.stop].queue.pop_front() else return false
+  bus.cabin.add(rider)
+  @trips[rider].board(number, @now)
+  bus.busy_until = @now + @route.service.seconds_to_board
+  true
+}
+
+fn World.drive_on(edit self, number: Size) {
+  edit bus = @buses[number]
+  bus.head_for(@route.stop_after(bus.stop), @now + @route.stops[bus.stop].seconds_to_next, :driving)
+}
