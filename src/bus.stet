@@ -1,11 +1,7 @@
 // One bus: where it is, what it's doing and who is on it.
 import ./route { Capacity }
 
-pub table Activity | is_moving: Bool {
-  driving          | true
-  unloading        | false
-  loading          | false
-}
+pub type Activity = driving | unloading | loading | holding(since: Size)
 
 // The people on a bus, as indexes of their trips.
 pub type Cabin { pub readonly capacity: Capacity, pub readonly riders: List<Size> = [] }

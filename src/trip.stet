@@ -11,6 +11,8 @@ pub type Trip {
   pub readonly since: Size,
   waited: Size = 0,
   rode: Size = 0,
+  // The part of the ride that was spent idle at holding points.
+  pub seconds_held: Size = 0,
 }
   claim @rider.appeared + @waited + @rode == @since
 

@@ -2,6 +2,8 @@
 // only because each passenger takes time to get on and off.
 import ./bus { Bus, Cabin }
 import ./demand { Rider }
+import ./gaps { Gaps, Spot }
+import ./policy { Policy }
 import ./route { Route }
 import ./trip { Trip }
 
@@ -15,6 +17,9 @@ pub type World {
   pub readonly trips: List<Trip> = [],
   pub readonly platforms: List<Platform>,
   pub readonly buses: List<Bus>,
+  // These follow from the route, and are kept because every gap needs them.
+  pub readonly stop_positions: List<Int>,
+  pub readonly length: Int,
 }
 
 // The day begins with nobody waiting, and the buses empty and evenly spaced.
@@ -24,6 +29,8 @@ pub fn World.new(route: Route) -> World {
     route,
     platforms: List.filled(route.stops.size, Platform {}),
     buses: List.filled_by(count, number => bus_at(route, number * route.length() / count)),
+    stop_positions: List.filled_by(route.stops.size, stop => route.position_of(stop)),
+    length: route.length(),
   }
 }
 
@@ -46,8 +53,14 @@ fn bus_at(route: Route, position: Int) -> Bus {
 
 // How far around the loop a bus is, in seconds of driving from the first stop.
 pub fn World.position_of(self, bus: Bus) -> Int {
-  (@route.position_of(bus.stop) - bus.seconds_from_stop(@now)).floor_mod(@route.length())
+  (@stop_positions[bus.stop] - bus.seconds_from_stop(@now)).floor_mod(@length)
 }
+
+fn World.spots(self) -> List<Spot> {
+  @buses.map(bus => Spot { position: @position_of(bus), reaches_stop_at: bus.reaches_stop_at })
+}
+
+pub fn World.gaps_around(self, number: Size) -> Gaps { gaps.around(@spots(), number, @length) }
 
 pub fn World.waiting_count(self) -> Int { @platforms.sum(platform => Int(platform.queue.size)) }
 
@@ -56,25 +69,26 @@ pub fn World.riding_count(self) -> Int { @buses.sum(bus => Int(bus.cabin.riders.
 pub fn World.is_empty(self) -> Bool { @waiting_count() == 0 and @riding_count() == 0 }
 
 // Runs one second, in which these people turn up.
-pub fn World.step(edit self, newcomers: [Rider]) {
+pub fn World.step(edit self, newcomers: [Rider], policy: Policy) {
   for rider in newcomers {
     @platforms[rider.origin].queue.push_back(@trips.size)
     @trips.push(Trip.new(rider))
   }
 
   for number in 0..@buses.size {
-    while @buses[number].busy_until <= @now { @act(number) }
+    while @buses[number].busy_until <= @now { @act(number, policy) }
   }
 
   @now += 1
 }
 
 // Has a bus that's free start on its next job, or go on to its next activity.
-fn World.act(edit self, number: Size) {
+fn World.act(edit self, number: Size, policy: Policy) {
   match @buses[number].activity {
     :driving => @buses[number].activity = :unloading
     :unloading => if not @deliver_one(number) { @buses[number].activity = :loading }
-    :loading => if not @board_one(number) { @drive_on(number) }
+    :loading => if not @board_one(number) { @hold_or_leave(number, @now, policy) }
+    :holding(since) => if not @board_one(number) { @hold_or_leave(number, since, policy) }
   }
 }
 
@@ -97,6 +111,18 @@ fn World.board_one(edit self, number: Size) -> Bool {
   @trips[rider].board(number, @now)
   bus.busy_until = @now + @route.service.seconds_to_board
   true
+}
+
+// The gaps are measured again each second, so a hold ends as soon as they're even.
+fn World.hold_or_leave(edit self, number: Size, ready_since: Size, policy: Policy) {
+  if not policy.should_hold(@buses[number].stop, @gaps_around(number), @now - ready_since) {
+    return @drive_on(number)
+  }
+
+  edit bus = @buses[number]
+  bus.activity = :holding(ready_since)
+  bus.busy_until = @now + 1
+  for rider in bus.cabin.riders { @trips[rider].seconds_held += 1 }
 }
 
 fn World.drive_on(edit self, number: Size) {

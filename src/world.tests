@@ -1,11 +1,17 @@
 import ./helpers { crowd, hexagon }
 
+const no_changes = Policy.unchanged(hexagon(1, 1))
+
 // Returns the world after these people turn up at the start, and nobody else does.
-fn run(route: Route, riders: [Rider], seconds: Size) -> World {
+fn run(route: Route, riders: [Rider], seconds: Size, policy: Policy = no_changes) -> World {
   var world = World.new(route)
-  world.step(riders)
-  while world.now < seconds { world.step([]) }
+  world.step(riders, policy)
+  world.run_until(seconds, policy)
   world
+}
+
+fn World.run_until(edit self, time: Size, policy: Policy) {
+  while @now < time { @step([], policy) }
 }
 
 // Each rider's waiting and riding time.
@@ -32,4 +38,48 @@ test "a bus that finds more people falls behind" {
 test "someone who doesn't fit keeps waiting for the next bus" {
   expect run(hexagon(2, 1), crowd(2, 0, 1), 200).times() == [(0, 103), (200, 0)]
   expect run(hexagon(2, 1), crowd(2, 0, 1), 999).times() == [(0, 103), (300, 103)]
+}
+
+fn holding_at(stop: Size, max_hold: route.Seconds) -> Policy {
+  var policy = Policy { ..no_changes, max_hold }
+  policy.marks[stop].holds = true
+  policy
+}
+
+// Bus 0 loses a minute to this crowd. So at time 100, bus 1 is at stop 4, with gaps of 240 ahead
+// and 360 behind.
+const minute_of_boarding = crowd(20, 0, 5)
+
+test "a bus is held until the gaps are even" {
+  policy = holding_at(4, 90)
+  var world = run(hexagon(2, 50), minute_of_boarding, 160, policy)
+  expect world.buses[1].activity == :holding(100)
+  world.run_until(161, policy)
+  expect world.buses[1].activity == :driving
+  expect world.gaps_around(1) == Gaps { ahead: 300, behind: 300 }
+}
+
+test "a hold ends at the limit, even though the gaps aren't even" {
+  world = run(hexagon(2, 50), minute_of_boarding, 150, holding_at(4, 25))
+  expect world.gaps_around(1) == Gaps { ahead: 265, behind: 335 }
+}
+
+test "a hold grows if the bus behind is delayed in the meantime" {
+  riders = crowd(60, 0, 1)
+  expect run(hexagon(3, 99), riders, 200, holding_at(5, 600)).buses[2].activity == :driving
+  expect run(hexagon(3, 99), riders + crowd(60, 3, 4), 200, holding_at(5, 600)).buses[2].activity
+    == :holding(100)
+}
+
+test "the late bus isn't held" {
+  expect run(hexagon(2, 50), minute_of_boarding, 300, holding_at(1, 90)).buses
+    == run(hexagon(2, 50), minute_of_boarding, 300).buses
+}
+
+test "someone can board a held bus, and the rest of the hold counts as riding" {
+  policy = holding_at(4, 90)
+  var world = run(hexagon(2, 50), minute_of_boarding, 120, policy)
+  world.step([Rider { origin: 4, destination: 5, appeared: 120 }], policy)
+  world.run_until(300, policy)
+  expect world.times()[20] == (0, 140) and world.trips[20].seconds_held == 37
 }

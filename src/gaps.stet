@@ -1,0 +1,35 @@
+// The gaps around a bus. They come from where the buses are now, and not from a timetable or their
+// numbers, so they stay right when one overtakes or turns early.
+
+// Where a bus is on the loop. Of two in one place, the first to reach the stop is in front.
+pub data Spot { position: Int, reaches_stop_at: Int }
+
+// Both are in seconds of driving.
+pub data Gaps { ahead: Int, behind: Int }
+
+// Returns how far it is forward from one bus to another, which is a whole lap if that's just
+// behind.
+fn distance(spots: [Spot], from: Size, to: Size, length: Int) -> Int {
+  difference = spots[to].position - spots[from].position
+  is_in_front = (spots[to].reaches_stop_at, to) < (spots[from].reaches_stop_at, from)
+  if difference > 0 or (difference == 0 and is_in_front) { difference } else { difference + length }
+}
+
+// A bus that's alone is a lap ahead of itself, and a lap behind.
+pub fn around(spots: [Spot], bus: Size, length: Int) -> Gaps {
+  require bus < spots.size
+
+  // Each gap ends at a bus, and no bus is nearer.
+  claim any other in 0..spots.size { result.ahead == distance(spots, bus, other, length) }
+  claim any other in 0..spots.size { result.behind == distance(spots, other, bus, length) }
+  claim every other in 0..spots.size { result.ahead <= distance(spots, bus, other, length) }
+  claim every other in 0..spots.size { result.behind <= distance(spots, other, bus, length) }
+
+  var ahead = length, behind = length
+  for other in 0..spots.size {
+    ahead = min(ahead, distance(spots, bus, other, length))
+    behind = min(behind, distance(spots, other, bus, length))
+  }
+
+  Gaps { ahead, behind }
+}

@@ -1,0 +1,25 @@
+fn all_gaps(spots: [Spot], length: Int) -> List<(Int, Int)> {
+  List
+    .filled_by(spots.size, bus => around(spots, bus, length))
+    .map(gaps => (gaps.ahead, gaps.behind))
+}
+
+fn at(position: Int, reaches_stop_at: Int = 0) -> Spot { Spot { position, reaches_stop_at } }
+
+test "gaps follow the road, whatever order the buses are numbered in" {
+  expect all_gaps([at(500), at(20), at(120)], 600) == [(120, 380), (100, 120), (380, 100)]
+}
+
+test "a lone bus has a lap either side" { expect all_gaps([at(70)], 600) == [(600, 600)] }
+
+test "of buses at one stop, the first to arrive leads" {
+  expect all_gaps([at(100, 9), at(100, 5), at(100, 7)], 600) == [(0, 600), (600, 0), (0, 0)]
+}
+
+// With so few values, most buses tie with another.
+type Small = Int where 0 <= it <= 3
+
+test "the gaps add up to exactly one lap" (first: Small, others: List<(Small, Small)>) {
+  gaps = all_gaps(others.map(((position, time)) => at(position, time)) + [at(first)], 4)
+  expect gaps.sum(gap => gap.0) == 4 and gaps.sum(gap => gap.1) == 4
+}
