@@ -1,0 +1,37 @@
+// One day on two copies of a route: `yours` follows the planner's policy, and `baseline` doesn't.
+import random { Rng }
+import ./demand
+import ./policy { Policy }
+import ./route { Route }
+import ./world { World }
+
+pub type Experiment { pub readonly yours: World, pub readonly baseline: World, rng: Rng }
+
+// The same `day` always brings the same people.
+pub fn Experiment.new(route: Route, day: Int) -> Experiment {
+  Experiment { yours: World.new(route), baseline: World.new(route), rng: random.new(day) }
+}
+
+pub fn Experiment.now(self) -> Size { @baseline.now }
+
+pub fn Experiment.is_open(self) -> Bool { demand.is_open(@baseline.route, @now()) }
+
+// Buses run on after closing time until both copies have delivered everyone, so that a policy
+// can't look good by leaving trips unfinished.
+pub fn Experiment.is_over(self) -> Bool {
+  not @is_open() and @yours.is_empty() and @baseline.is_empty()
+}
+
+fn Experiment.step(edit self, policy: Policy) {
+  newcomers = demand.newcomers(@baseline.route, @now(), edit @rng)
+  @yours.step(newcomers, policy)
+  @baseline.step(newcomers, Policy.unchanged(@baseline.route))
+}
+
+// Runs for this long, or until the day is over.
+pub fn Experiment.advance(edit self, seconds: Size, policy: Policy) {
+  for _ in 0..seconds {
+    if @is_over() { return }
+    @step(policy)
+  }
+}

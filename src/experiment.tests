@@ -1,0 +1,113 @@
+import ./policy { Marks }
+import ./route { Service, Stop, sample }
+
+const week = 7 * 24 * 3600
+
+fn run(policy: Policy, day: Int, seconds: Size = week) -> Experiment {
+  var experiment = Experiment.new(sample(), day)
+  experiment.advance(seconds, policy)
+  experiment
+}
+
+fn everywhere(marks: Marks) -> Policy { Policy { marks: List.filled(sample().stops.size, marks) } }
+
+fn World.total_wait(self) -> Int { @trips.sum(trip => trip.waiting_time(@now)) }
+
+fn World.has_three_at_once(self) -> Bool {
+  List
+    .filled_by(@buses.size, number => @gaps_around(number))
+    .any(gaps => gaps.ahead + gaps.behind <= 60)
+}
+
+test "with no changes, the copies are the same" {
+  experiment = run(Policy.unchanged(sample()), each(1..4))
+  expect experiment.is_over() and experiment.yours == experiment.baseline
+}
+
+test "the baseline doesn't feel the policy" {
+  expect run(everywhere(Marks { holds: true }), 1, 7200).baseline
+    == run(Policy.unchanged(sample()), 1, 7200).baseline
+}
+
+test "left alone, three buses come at once, and holding prevents it" {
+  policy = everywhere(Marks { holds: true })
+  var experiment = Experiment.new(sample(), each(1..=8)), has_bunched = false
+  while not experiment.is_over() {
+    experiment.advance(10, policy)
+    has_bunched = has_bunched or experiment.baseline.has_three_at_once()
+    expect not experiment.yours.has_three_at_once()
+  }
+
+  expect has_bunched and experiment.yours.total_wait() < experiment.baseline.total_wait()
+}
+
+// Small, crowded routes, on which buses often tie and fill up.
+type Few = Int where 1 <= it <= 6
+type Brief = Int where 1 <= it <= 60
+type Demand = Int where 0 <= it <= 60
+data Plan { demand: Demand, drive: Brief, marks: Marks }
+
+data Town {
+  plans: [Plan; 7],
+  extra_stops: Few,
+  buses: Few,
+  capacity: Few,
+  board: Few,
+  max_hold: Brief,
+}
+
+fn Town.route(self) -> Route {
+  Route {
+    stops: @plans[..1 + @extra_stops].map(plan => Stop {
+      name: "Stop",
+      riders_per_hour: plan.demand,
+      draw: 1,
+      seconds_to_next: plan.drive,
+    }),
+    service: Service { buses: @buses, capacity: @capacity, seconds_to_board: @board, hours: 1 },
+  }
+}
+
+fn Town.policy(self) -> Policy {
+  Policy { marks: @plans[..1 + @extra_stops].map(plan => plan.marks), max_hold: @max_hold }
+}
+
+// A rider's times, counted a second at a time from where they're seen.
+data Stopwatch { waiting: Int = 0, riding: Int = 0 }
+
+fn count_one_second(world: World, edit watches: List<Stopwatch>) {
+  watches.grow_to(world.trips.size, Stopwatch {})
+  for platform in world.platforms {
+    for rider in platform.queue { watches[rider].waiting += 1 }
+  }
+
+  for bus in world.buses {
+    for rider in bus.cabin.riders { watches[rider].riding += 1 }
+  }
+}
+
+test "under any policy, everyone arrives, with the times that a stopwatch gives" (
+  town: Town,
+  day: u8,
+) {
+  policy = town.policy()
+  var experiment = Experiment.new(town.route(), day), watches = List<Stopwatch>()
+  while not experiment.is_over() {
+    expect experiment.now() < week
+    experiment.advance(1, policy)
+    count_one_second(experiment.yours, edit watches)
+    for bus in experiment.yours.buses {
+      expect bus.cabin.riders.size <= town.capacity
+      if bus.activity is :holding(_) { expect policy.marks[bus.stop].holds }
+    }
+  }
+
+  trips = experiment.yours.trips
+  now = experiment.now()
+  expect trips.all(trip => trip.place is :arrived)
+  expect trips.map(trip => trip.rider) == experiment.baseline.trips.map(trip => trip.rider)
+  expect watches == trips.map(trip => Stopwatch {
+    waiting: trip.waiting_time(now),
+    riding: trip.riding_time(now),
+  })
+}
