@@ -1,0 +1,21 @@
+fn track(stop_count: Size) -> Track {
+  Track.new(Cell { column: 0, row: 0 }, Cell { column: 30, row: 4 }, stop_count)
+}
+
+test "stops go out along the top and back along the bottom" {
+  cells = List.filled_by(6, stop => track(6).stop_cell(stop))
+  expect cells.map(cell => (cell.column, cell.row))
+    == [(0, 2), (10, 0), (20, 0), (30, 2), (20, 4), (10, 4)]
+}
+
+test "stops stay in order, even if there are more of them than cells" {
+  expect track(each(2..100)).stops.is_sorted()
+}
+
+test "a bus moves from one stop's cell to the next one's" {
+  road = track(6)
+  stop = each(0..6)
+  expect road.approaching(stop, 0, 100) == road.stops[stop]
+  expect road.approaching(stop, 100, 100) == road.stops[(stop + 5) % 6]
+  expect road.cells[road.approaching(2, 50, 100)] == Cell { column: 15, row: 0 }
+}
