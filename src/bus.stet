@@ -1,4 +1,5 @@
 // One bus: where it is, what it's doing and who is on it.
+import ./policy { Measure }
 import ./route { Capacity }
 
 pub type Activity = driving | unloading | loading | holding(since: Size)
@@ -39,3 +40,11 @@ pub fn Bus.head_for(edit self, stop: Size, arrival: Size, activity: Activity) {
 }
 
 pub fn Bus.seconds_from_stop(self, now: Size) -> Size { max(@reaches_stop_at - now, 0) }
+
+// What the policy is having it do, if anything.
+pub fn Bus.measure(self) -> Measure? {
+  match @activity {
+    :driving | :unloading | :loading => none
+    :holding(_) => :hold
+  }
+}

@@ -33,3 +33,26 @@ pub fn around(spots: [Spot], bus: Size, length: Int) -> Gaps {
 
   Gaps { ahead, behind }
 }
+
+// The buses in their order on the road, beginning with the one that has the longest gap ahead.
+pub fn leaders_first(spots: [Spot], length: Int) -> List<Size> {
+  buses: List<Size> = List.filled_by(spots.size, bus => bus)
+  leader = buses.max_by(bus => around(spots, bus, length).ahead) else return []
+  buses.sorted_by(
+    bus => (
+      if bus == leader { 0 } else { distance(spots, bus, leader, length) },
+      spots[bus].reaches_stop_at,
+    )
+  )
+}
+
+// The most buses in a row that are each within `max_gap` of the one ahead.
+pub fn largest_bunch(spots: [Spot], length: Int, max_gap: Int) -> Int {
+  var largest = 0, size = 0
+  for bus in leaders_first(spots, length) {
+    size = if around(spots, bus, length).ahead <= max_gap { size + 1 } else { 1 }
+    largest = max(largest, size)
+  }
+
+  largest
+}

@@ -23,3 +23,9 @@ test "the gaps add up to exactly one lap" (first: Small, others: List<(Small, Sm
   gaps = all_gaps(others.map(((position, time)) => at(position, time)) + [at(first)], 4)
   expect gaps.sum(gap => gap.0) == 4 and gaps.sum(gap => gap.1) == 4
 }
+
+test "a bunch is found even across the end of the loop" {
+  spots = [at(590), at(300), at(5, 9), at(5, 2)]
+  expect leaders_first(spots, 600) == [3, 2, 0, 1]
+  expect largest_bunch(spots, 600, 15) == 3 and largest_bunch(spots, 600, 14) == 2
+}

@@ -2,8 +2,22 @@
 import ./gaps { Gaps }
 import ./route { Route, Seconds }
 
-// What buses may do at one stop.
+pub type Measure = | hold
+
+// The measures that are set at one stop.
 pub data Marks { holds: Bool = false }
+
+pub fn Marks.has(self, measure: Measure) -> Bool {
+  match measure {
+    :hold => @holds
+  }
+}
+
+fn Marks.set(edit self, measure: Measure, is_on: Bool) {
+  match measure {
+    :hold => @holds = is_on
+  }
+}
 
 pub data Policy {
   // There's one for each stop.
@@ -13,6 +27,16 @@ pub data Policy {
 
 pub fn Policy.unchanged(route: Route) -> Policy {
   Policy { marks: List.filled(route.stops.size, Marks {}) }
+}
+
+pub fn Policy.toggle(edit self, measure: Measure, stop: Size) {
+  @marks[stop].set(measure, not @marks[stop].has(measure))
+}
+
+// Sets a measure at every stop, or clears it if they all have it already.
+pub fn Policy.toggle_everywhere(edit self, measure: Measure) {
+  is_on = not @marks.all(marks => marks.has(measure))
+  for edit marks in @marks { marks.set(measure, is_on) }
 }
 
 // Whether a bus that's ready to leave should stay for another second.

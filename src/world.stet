@@ -56,7 +56,7 @@ pub fn World.position_of(self, bus: Bus) -> Int {
   (@stop_positions[bus.stop] - bus.seconds_from_stop(@now)).floor_mod(@length)
 }
 
-fn World.spots(self) -> List<Spot> {
+pub fn World.spots(self) -> List<Spot> {
   @buses.map(bus => Spot { position: @position_of(bus), reaches_stop_at: bus.reaches_stop_at })
 }
 

@@ -1,0 +1,185 @@
+// The two live loops, one above the other.
+import extra/term_ui as ui
+import extra/tui { Frame, Run, Style }
+import ./app { App }
+import ./bus { Bus }
+import ./gaps
+import ./look
+import ./policy { Policy }
+import ./track { Cell, Track }
+import ./world { World }
+
+const bus_width = 5
+
+// Buses are announced as a bunch when they're this many times closer than an even spacing.
+const bunch_ratio = 8
+
+// Each dot is one person.
+const dots = ["", "⡀", "⡄", "⡆", "⡇", "⣇", "⣧", "⣷", "⣿"]
+
+pub fn show(edit app: App) {
+  // The loops are the same size, so that buses in the same place are drawn in the same place.
+  ui.with_size((_, rows) => {
+    ui.column(height: :fixed(rows / 2), () => {
+      one_copy(look.yours_title, app.experiment.yours, app.policy, app.selected_stop)
+    })
+
+    ui.column(height: :fixed(rows / 2), () => {
+      one_copy(look.baseline_title, app.experiment.baseline, Policy.unchanged(app.route()), none)
+    })
+  })
+
+  if ui.is_pressed(:right) or ui.is_pressed(:down) { app.select_next() }
+  if ui.is_pressed(:left) or ui.is_pressed(:up) { app.select_previous() }
+}
+
+fn one_copy(title: Str, world: World, policy: Policy, selected: Size?) {
+  ui.row(gap: 2, () => {
+    ui.label(title, style: look.strong)
+    ui.label("{world.waiting_count()} waiting", style: look.muted)
+    ui.styled_text([news(world)], wraps: false, align: :right, width: :fill)
+  })
+
+  ui.canvas((edit frame) => draw(edit frame, world, policy, selected))
+}
+
+// Says what the policy is doing to a bus, or else how badly the buses have bunched.
+fn news(world: World) -> Run {
+  for number, bus in world.buses {
+    measure = bus.measure() else continue
+    stop = world.route.stops[bus.stop].name
+    gap = world.gaps_around(number)
+    doing = match measure {
+      :hold => "held at {stop}: {look.span(gap.ahead)} ahead, {look.span(gap.behind)} behind"
+    }
+
+    return Run {
+      text: "{bus_letter(number)} {doing}",
+      style: Style { color: look.color_of(measure), bold: true },
+    }
+  }
+
+  max_gap = world.length / world.buses.size / bunch_ratio
+  bunch = gaps.largest_bunch(world.spots(), world.length, max_gap)
+  Run { text: if bunch > 1 { "{bunch} buses at once" } else { "" }, style: look.alarm }
+}
+
+fn draw(edit frame: Frame, world: World, policy: Policy, selected: Size?) {
+  if frame.columns < 20 or frame.rows < 7 {
+    return frame.put(0, 0, "The window is too small for the loop.", look.muted)
+  }
+
+  // Names and crowds take two rows on each side of the road.
+  track = Track.new(
+    Cell { column: 2, row: 2 },
+    Cell { column: frame.columns - 3, row: frame.rows - 3 },
+    world.platforms.size,
+  )
+  for cell in track.cells {
+    frame.put(cell.column, cell.row, track.glyph(cell), look.muted)
+  }
+
+  for stop, marks in policy.marks {
+    cell = track.stop_cell(stop)
+    initials = look.initials(marks)
+    frame.put(cell.column, cell.row, "●", look.plain)
+    frame.put_row(cell.column - initials.size / 2, cell.row, initials)
+    draw_sign(edit frame, track, world, stop, false)
+  }
+
+  // This goes last, so that it can be read however closely the stops are packed.
+  if selected is some(stop) { draw_sign(edit frame, track, world, stop, true) }
+  draw_buses(edit frame, track, world)
+}
+
+// Draws a stop's name and its crowd.
+fn draw_sign(edit frame: Frame, track: Track, world: World, stop: Size, is_selected: Bool) {
+  width = track.stop_spacing().clamp(if is_selected { 12 } else { 2 }, 24) - 1
+  name = Run {
+    text: tui.truncate(world.route.stops[stop].name, width),
+    style: Style { reverse: is_selected, bold: is_selected },
+  }
+
+  people = Run {
+    text: crowd(world.platforms[stop].queue.size, width),
+    style: Style { color: :yellow },
+  }
+
+  cell = track.stop_cell(stop)
+  for line, run in [people, name] {
+    size = tui.display_width(run.text)
+    (column, row) = if cell.row == track.top_left.row {
+      (cell.column - size / 2, cell.row - 1 - line)
+    } else if cell.row == track.bottom_right.row {
+      (cell.column - size / 2, cell.row + 1 + line)
+    } else if stop == 0 {
+      (cell.column + 4, cell.row - line)
+    } else {
+      (cell.column - 3 - size, cell.row - line)
+    }
+
+    frame.put(max(min(column, frame.columns - size), 0), row, run.text, run.style)
+  }
+}
+
+// A count, after as many of its dots as there's room for.
+fn crowd(count: Size, width: Size) -> Text {
+  if count == 0 { return "" }
+  digits = "{count}"
+  if digits.size > width { return dots[8] }
+  shown = min(count, 8 * (width - digits.size))
+  "{dots[8].repeat(shown / 8)}{dots[shown % 8]}{digits}"
+}
+
+// Buses that would cover each other are drawn nose to tail, with the leader in its true place.
+fn draw_buses(edit frame: Frame, track: Track, world: World) {
+  var taken = List<Cell>()
+  for number in gaps.leaders_first(world.spots(), world.length) {
+    bus = world.buses[number]
+    cell = free_cell(track, true_place(track, world, bus), taken)
+    taken.push(cell)
+    label = bus_letter(number) + "{bus.cabin.riders.size}".pad_start(3)
+    sign = bus_sign(bus, track.arrow(cell))
+    text = if cell.row == track.bottom_right.row { sign + label } else { label + sign }
+    frame.put(cell.column - bus_width / 2, cell.row, text, Style {
+      color: bus_color(bus),
+      reverse: true,
+    })
+  }
+}
+
+fn true_place(track: Track, world: World, bus: Bus) -> Int {
+  drive = world.route.stops[world.route.stop_before(bus.stop)].seconds_to_next
+  track.approaching(bus.stop, bus.seconds_from_stop(world.now), drive)
+}
+
+// The nearest cell at or behind `place` that has room for a bus. On a full road, they overlap.
+fn free_cell(track: Track, place: Int, taken: [Cell]) -> Cell {
+  for back in 0..track.cells.size {
+    cell = track.cells[(place - back).floor_mod(track.cells.size)]
+    if taken.all(other => other.row != cell.row or (other.column - cell.column).abs() > bus_width) {
+      return cell
+    }
+  }
+
+  track.cells[place]
+}
+
+// The letters start again after Z.
+fn bus_letter(number: Size) -> Text { "{Char(u8('A' + number % 26))}" }
+
+fn bus_sign(bus: Bus, arrow: Str) -> Text {
+  match bus.activity {
+    :driving => arrow
+    :unloading | :loading => "▪"
+    :holding(_) => "‖"
+  }
+}
+
+fn bus_color(bus: Bus) -> tui.Color {
+  if bus.measure() is some(measure) { return look.color_of(measure) }
+  if not bus.cabin.has_room() { return :red }
+  if 3 * bus.cabin.riders.size >= 2 * bus.cabin.capacity { :yellow } else { :green }
+}
+
+expect crowd(19, 9) == "⣿⣿⡆19" and crowd(500, 5) == "⣿⣿500" and crowd(12, 1) == "⣿"
