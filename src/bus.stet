@@ -2,7 +2,12 @@
 import ./policy { Measure }
 import ./route { Capacity }
 
-pub type Activity = driving | unloading | loading | holding(since: Size)
+pub type Activity =
+  | driving
+  | unloading
+  | loading
+  | holding(since: Size)
+  | skipping  // Driving on from a stop where it picked nobody up.
 
 // The people on a bus, as indexes of their trips.
 pub type Cabin { pub readonly capacity: Capacity, pub readonly riders: List<Size> = [] }
@@ -46,5 +51,11 @@ pub fn Bus.measure(self) -> Measure? {
   match @activity {
     :driving | :unloading | :loading => none
     :holding(_) => :hold
+    :skipping => :skip
   }
+}
+
+// Whether it's at this stop, and may yet pick someone up.
+pub fn Bus.is_serving(self, stop: Size) -> Bool {
+  @stop == stop and @activity is :unloading | :loading | :holding(_)
 }

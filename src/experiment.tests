@@ -1,4 +1,4 @@
-import ./policy { Marks }
+import ./policy { Marks, Percent }
 import ./route { Service, Stop, sample }
 
 const week = 7 * 24 * 3600
@@ -54,6 +54,7 @@ data Town {
   capacity: Few,
   board: Few,
   max_hold: Brief,
+  crowded_at: Percent,
 }
 
 fn Town.route(self) -> Route {
@@ -69,7 +70,11 @@ fn Town.route(self) -> Route {
 }
 
 fn Town.policy(self) -> Policy {
-  Policy { marks: @plans[..1 + @extra_stops].map(plan => plan.marks), max_hold: @max_hold }
+  Policy {
+    marks: @plans[..1 + @extra_stops].map(plan => plan.marks),
+    max_hold: @max_hold,
+    crowded_at: @crowded_at,
+  }
 }
 
 // A rider's times, counted a second at a time from where they're seen.

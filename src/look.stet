@@ -10,7 +10,10 @@ pub const alarm = Style { color: :red, bold: true }
 pub const yours_title = "With your policy"
 pub const baseline_title = "Left alone"
 
-pub table color_of(measure: Measure) -> Color { :hold => :blue }
+pub table color_of(measure: Measure) -> Color {
+  :hold => :blue
+  :skip => :magenta
+}
 
 // A colored initial for each measure that's set at a stop.
 pub fn initials(marks: Marks) -> List<Run> {

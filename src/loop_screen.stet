@@ -51,6 +51,7 @@ fn news(world: World) -> Run {
     gap = world.gaps_around(number)
     doing = match measure {
       :hold => "held at {stop}: {look.span(gap.ahead)} ahead, {look.span(gap.behind)} behind"
+      :skip => "skipped pickups at {world.route.stops[world.route.stop_before(bus.stop)].name}"
     }
 
     return Run {
@@ -173,6 +174,7 @@ fn bus_sign(bus: Bus, arrow: Str) -> Text {
     :driving => arrow
     :unloading | :loading => "▪"
     :holding(_) => "‖"
+    :skipping => "!"
   }
 }
 

@@ -1,28 +1,34 @@
 // The planner's changes, and the decisions that follow from them.
 import ./gaps { Gaps }
-import ./route { Route, Seconds }
+import ./route { Capacity, Route, Seconds }
 
-pub type Measure = | hold
+pub type Measure = hold | skip
 
 // The measures that are set at one stop.
-pub data Marks { holds: Bool = false }
+pub data Marks { holds: Bool = false, skips: Bool = false }
 
 pub fn Marks.has(self, measure: Measure) -> Bool {
   match measure {
     :hold => @holds
+    :skip => @skips
   }
 }
 
 fn Marks.set(edit self, measure: Measure, is_on: Bool) {
   match measure {
     :hold => @holds = is_on
+    :skip => @skips = is_on
   }
 }
+
+pub type Percent = Int where 1 <= it <= 100
 
 pub data Policy {
   // There's one for each stop.
   marks: List<Marks>,
   max_hold: Seconds = 90,
+  // A bus is crowded when it's at least this full.
+  crowded_at: Percent = 60,
 }
 
 pub fn Policy.unchanged(route: Route) -> Policy {
@@ -47,4 +53,19 @@ pub fn Policy.should_hold(self, stop: Size, gaps: Gaps, seconds_held: Int) -> Bo
   claim if gaps.behind == 0 and gaps.ahead >= 0 { not result }
 
   @marks[stop].holds and gaps.ahead < gaps.behind and seconds_held < @max_hold
+}
+
+// Whether a bus should leave without picking up. `load` is who is left after the drop-offs, and
+// `was_passed_over` is whether the policy took the previous bus away from this stop.
+pub fn Policy.should_skip(
+  self,
+  stop: Size,
+  load: Size,
+  capacity: Capacity,
+  was_passed_over: Bool,
+) -> Bool {
+  claim if result { @marks[stop].skips and load > 0 and not was_passed_over }
+  claim if @marks[stop].skips and load == capacity and not was_passed_over { result }
+
+  @marks[stop].skips and not was_passed_over and 100 * load >= @crowded_at * capacity
 }

@@ -13,6 +13,7 @@ pub type Trip {
   rode: Size = 0,
   // The part of the ride that was spent idle at holding points.
   pub seconds_held: Size = 0,
+  pub was_left_behind: Bool = false,
 }
   claim @rider.appeared + @waited + @rode == @since
 

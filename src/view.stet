@@ -14,7 +14,7 @@ pub fn show(edit app: App) {
   policy_keys(edit app)
   clock_keys(edit app)
   if ui.is_pressed(:char('q')) { ui.quit() }
-  hints([("←→", "stop"), ("h", "hold")])
+  hints([("←→", "stop"), ("h", "hold"), ("s", "skip if crowded")])
   hints([("space", "pause"), ("+-", "speed"), ("r", "replay"), ("n", "next day"), ("q", "quit")])
 }
 
@@ -43,7 +43,10 @@ fn hints(keys: [(Str, Str)]) {
 }
 
 // The keys that toggle a measure at the selected stop, and at every stop.
-table keys_for(measure: Measure) -> (Char, Char) { :hold => ('h', 'H') }
+table keys_for(measure: Measure) -> (Char, Char) {
+  :hold => ('h', 'H')
+  :skip => ('s', 'S')
+}
 
 fn policy_keys(edit app: App) {
   for measure in Measure.all {

@@ -91,3 +91,10 @@ test "r replays the same day, and n starts another" {
   desk.watch(3)
   expect desk.app.experiment.yours != first and desk.screen().contains("Day 2  0h15")
 }
+
+test "s lets crowded buses skip the selected stop" {
+  var desk = Desk.new()
+  desk.press("{right}{right}{right}s++")
+  desk.watch_for(:skip)
+  expect desk.screen().contains("skipped pickups at Market")
+}

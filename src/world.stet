@@ -1,14 +1,19 @@
 // One copy of the route, which moves a second at a time. There's no chance in here: buses bunch
 // only because each passenger takes time to get on and off.
-import ./bus { Bus, Cabin }
+import ./bus { Activity, Bus, Cabin }
 import ./demand { Rider }
 import ./gaps { Gaps, Spot }
 import ./policy { Policy }
 import ./route { Route }
 import ./trip { Trip }
 
-// `queue` has the indexes of the trips that are waiting at a stop, with the next to board first.
-pub data Platform { queue: Deque<Size> = Deque() }
+pub data Platform {
+  // The indexes of the trips that are waiting at a stop, with the next to board first.
+  queue: Deque<Size> = Deque(),
+  // Whether the policy took the last bus away. The next one then has to pick up, or a policy could
+  // strand people for good.
+  was_passed_over: Bool = false,
+}
 
 pub type World {
   pub readonly route: Route,
@@ -85,8 +90,8 @@ pub fn World.step(edit self, newcomers: [Rider], policy: Policy) {
 // Has a bus that's free start on its next job, or go on to its next activity.
 fn World.act(edit self, number: Size, policy: Policy) {
   match @buses[number].activity {
-    :driving => @buses[number].activity = :unloading
-    :unloading => if not @deliver_one(number) { @buses[number].activity = :loading }
+    :driving | :skipping => @buses[number].activity = :unloading
+    :unloading => if not @deliver_one(number) { @serve_or_pass_over(number, policy) }
     :loading => if not @board_one(number) { @hold_or_leave(number, @now, policy) }
     :holding(since) => if not @board_one(number) { @hold_or_leave(number, since, policy) }
   }
@@ -100,6 +105,18 @@ fn World.deliver_one(edit self, number: Size) -> Bool {
   @trips[rider].get_off(stop, @now)
   bus.busy_until = @now + @route.service.seconds_to_alight
   true
+}
+
+fn World.serve_or_pass_over(edit self, number: Size, policy: Policy) {
+  Bus { stop, cabin, .. } = @buses[number]
+  was_passed_over = @platforms[stop].was_passed_over
+  if policy.should_skip(stop, cabin.riders.size, cabin.capacity, was_passed_over) {
+    @drive_on(number, :skipping)
+  } else {
+    @buses[number].activity = :loading
+  }
+
+  @platforms[stop].was_passed_over = @buses[number].activity is not :loading
 }
 
 // Returns false if the bus is full, or nobody is waiting.
@@ -116,7 +133,7 @@ fn World.board_one(edit self, number: Size) -> Bool {
 // The gaps are measured again each second, so a hold ends as soon as they're even.
 fn World.hold_or_leave(edit self, number: Size, ready_since: Size, policy: Policy) {
   if not policy.should_hold(@buses[number].stop, @gaps_around(number), @now - ready_since) {
-    return @drive_on(number)
+    return @drive_on(number, :driving)
   }
 
   edit bus = @buses[number]
@@ -125,7 +142,15 @@ fn World.hold_or_leave(edit self, number: Size, ready_since: Size, policy: Polic
   for rider in bus.cabin.riders { @trips[rider].seconds_held += 1 }
 }
 
-fn World.drive_on(edit self, number: Size) {
-  edit bus = @buses[number]
-  bus.head_for(@route.stop_after(bus.stop), @now + @route.stops[bus.stop].seconds_to_next, :driving)
+fn World.drive_on(edit self, number: Size, activity: Activity) {
+  stop = @buses[number].stop
+  arrival = @now + @route.stops[stop].seconds_to_next
+  @buses[number].head_for(@route.stop_after(stop), arrival, activity)
+  @note_left_behind(stop)
+}
+
+// Call this when a bus has pulled away from a stop.
+fn World.note_left_behind(edit self, stop: Size) {
+  if @buses.any(bus => bus.is_serving(stop)) { return }
+  for rider in @platforms[stop].queue { @trips[rider].was_left_behind = true }
 }

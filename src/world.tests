@@ -83,3 +83,31 @@ test "someone can board a held bus, and the rest of the hold counts as riding" {
   world.run_until(300, policy)
   expect world.times()[20] == (0, 140) and world.trips[20].seconds_held == 37
 }
+
+fn skipping_at(stop: Size) -> Policy {
+  var policy = Policy { ..no_changes, crowded_at: 50 }
+  policy.marks[stop].skips = true
+  policy
+}
+
+test "a crowded bus drops off but doesn't pick up, and whoever it leaves keeps waiting" {
+  riders = crowd(1, 1, 2) + crowd(1, 0, 1) + crowd(5, 0, 2)
+  var world = run(hexagon(2, 10), riders, 200, skipping_at(1))
+  expect world.times()[..2] == [(200, 0), (0, 118)]
+  expect world.trips.map(trip => trip.was_left_behind)[..2] == [true, false]
+  world.run_until(999, skipping_at(1))
+  expect world.times()[0] == (400, 103)
+}
+
+test "a bus that isn't crowded after its drop-offs picks up" {
+  riders = crowd(1, 1, 2) + crowd(2, 0, 1) + crowd(4, 0, 2)
+  expect run(hexagon(2, 10), riders, 200, skipping_at(1)).times()[0] == (120, 80)
+}
+
+test "two buses in a row never skip the same stop" {
+  // This crowds bus 0, and then bus 5 behind it.
+  var world = run(hexagon(6, 10), crowd(19, 0, 2), 50, skipping_at(1))
+  world.step([Rider { origin: 1, destination: 2, appeared: 50 }], skipping_at(1))
+  world.run_until(250, skipping_at(1))
+  expect world.trips[19].was_left_behind and world.trips[19].place == :on_bus(5)
+}
