@@ -15,6 +15,7 @@ pub data App {
   selected_stop: Size = 0,
   speed: Size = 2,
   is_paused: Bool = false,
+  warning: Text = "",
 }
 
 pub fn App.new(route: Route) -> App {
@@ -45,4 +46,14 @@ pub fn App.select_next(edit self) { @selected_stop = @route().stop_after(@select
 
 pub fn App.select_previous(edit self) { @selected_stop = @route().stop_before(@selected_stop) }
 
-pub fn App.toggle(edit self, measure: Measure) { @policy.toggle(measure, @selected_stop) }
+pub fn App.toggle(edit self, measure: Measure) {
+  if measure.suits(@route(), @selected_stop) {
+    @policy.toggle(measure, @selected_stop)
+  } else {
+    @warning = "Every bus turns here already: it's the end of the line."
+  }
+}
+
+pub fn App.toggle_everywhere(edit self, measure: Measure) {
+  @policy.toggle_everywhere(measure, @route())
+}

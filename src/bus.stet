@@ -8,6 +8,8 @@ pub type Activity =
   | loading
   | holding(since: Size)
   | skipping  // Driving on from a stop where it picked nobody up.
+  | emptying  // Putting everyone off, in order to turn.
+  | turning
 
 // The people on a bus, as indexes of their trips.
 pub type Cabin { pub readonly capacity: Capacity, pub readonly riders: List<Size> = [] }
@@ -52,6 +54,7 @@ pub fn Bus.measure(self) -> Measure? {
     :driving | :unloading | :loading => none
     :holding(_) => :hold
     :skipping => :skip
+    :emptying | :turning => :turn
   }
 }
 

@@ -25,7 +25,7 @@ test "with no changes, the copies are the same" {
 }
 
 test "the baseline doesn't feel the policy" {
-  expect run(everywhere(Marks { holds: true }), 1, 7200).baseline
+  expect run(everywhere(Marks { holds: true, skips: true, turns: true }), 1, 7200).baseline
     == run(Policy.unchanged(sample()), 1, 7200).baseline
 }
 
@@ -55,6 +55,7 @@ data Town {
   board: Few,
   max_hold: Brief,
   crowded_at: Percent,
+  turn_gap: Brief,
 }
 
 fn Town.route(self) -> Route {
@@ -74,6 +75,7 @@ fn Town.policy(self) -> Policy {
     marks: @plans[..1 + @extra_stops].map(plan => plan.marks),
     max_hold: @max_hold,
     crowded_at: @crowded_at,
+    turn_gap: @turn_gap,
   }
 }
 

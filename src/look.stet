@@ -13,6 +13,7 @@ pub const baseline_title = "Left alone"
 pub table color_of(measure: Measure) -> Color {
   :hold => :blue
   :skip => :magenta
+  :turn => :cyan
 }
 
 // A colored initial for each measure that's set at a stop.

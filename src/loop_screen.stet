@@ -52,6 +52,8 @@ fn news(world: World) -> Run {
     doing = match measure {
       :hold => "held at {stop}: {look.span(gap.ahead)} ahead, {look.span(gap.behind)} behind"
       :skip => "skipped pickups at {world.route.stops[world.route.stop_before(bus.stop)].name}"
+      :turn if bus.activity is :emptying => "putting everyone off at {stop}"
+      :turn => "turning early, to {stop}"
     }
 
     return Run {
@@ -82,6 +84,7 @@ fn draw(edit frame: Frame, world: World, policy: Policy, selected: Size?) {
 
   for stop, marks in policy.marks {
     cell = track.stop_cell(stop)
+    if marks.turns { draw_crossing(edit frame, track, cell) }
     initials = look.initials(marks)
     frame.put(cell.column, cell.row, "●", look.plain)
     frame.put_row(cell.column - initials.size / 2, cell.row, initials)
@@ -91,6 +94,13 @@ fn draw(edit frame: Frame, world: World, policy: Policy, selected: Size?) {
   // This goes last, so that it can be read however closely the stops are packed.
   if selected is some(stop) { draw_sign(edit frame, track, world, stop, true) }
   draw_buses(edit frame, track, world)
+}
+
+fn draw_crossing(edit frame: Frame, track: Track, from: Cell) {
+  arrow = if from.row == track.top_left.row { "↓" } else { "↑" }
+  for row in track.top_left.row + 1..track.bottom_right.row {
+    frame.put(from.column, row, arrow, Style { color: look.color_of(:turn), dim: true })
+  }
 }
 
 // Draws a stop's name and its crowd.
@@ -137,7 +147,16 @@ fn draw_buses(edit frame: Frame, track: Track, world: World) {
   var taken = List<Cell>()
   for number in gaps.leaders_first(world.spots(), world.length) {
     bus = world.buses[number]
-    cell = free_cell(track, true_place(track, world, bus), taken)
+    cell = if bus.activity is :turning {
+      track.crossing_to(
+        bus.stop,
+        bus.seconds_from_stop(world.now),
+        world.route.service.seconds_to_turn,
+      )
+    } else {
+      free_cell(track, true_place(track, world, bus), taken)
+    }
+
     taken.push(cell)
     label = bus_letter(number) + "{bus.cabin.riders.size}".pad_start(3)
     sign = bus_sign(bus, track.arrow(cell))
@@ -175,6 +194,7 @@ fn bus_sign(bus: Bus, arrow: Str) -> Text {
     :unloading | :loading => "▪"
     :holding(_) => "‖"
     :skipping => "!"
+    :emptying | :turning => "↕"
   }
 }
 

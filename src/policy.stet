@@ -2,15 +2,20 @@
 import ./gaps { Gaps }
 import ./route { Capacity, Route, Seconds }
 
-pub type Measure = hold | skip
+pub type Measure = hold | skip | turn
+
+pub fn Measure.suits(self, route: Route, stop: Size) -> Bool {
+  self is not :turn or route.can_turn_at(stop)
+}
 
 // The measures that are set at one stop.
-pub data Marks { holds: Bool = false, skips: Bool = false }
+pub data Marks { holds: Bool = false, skips: Bool = false, turns: Bool = false }
 
 pub fn Marks.has(self, measure: Measure) -> Bool {
   match measure {
     :hold => @holds
     :skip => @skips
+    :turn => @turns
   }
 }
 
@@ -18,6 +23,7 @@ fn Marks.set(edit self, measure: Measure, is_on: Bool) {
   match measure {
     :hold => @holds = is_on
     :skip => @skips = is_on
+    :turn => @turns = is_on
   }
 }
 
@@ -29,6 +35,8 @@ pub data Policy {
   max_hold: Seconds = 90,
   // A bus is crowded when it's at least this full.
   crowded_at: Percent = 60,
+  // A bus may turn when the one behind is no further off than this.
+  turn_gap: Seconds = 60,
 }
 
 pub fn Policy.unchanged(route: Route) -> Policy {
@@ -39,10 +47,11 @@ pub fn Policy.toggle(edit self, measure: Measure, stop: Size) {
   @marks[stop].set(measure, not @marks[stop].has(measure))
 }
 
-// Sets a measure at every stop, or clears it if they all have it already.
-pub fn Policy.toggle_everywhere(edit self, measure: Measure) {
-  is_on = not @marks.all(marks => marks.has(measure))
-  for edit marks in @marks { marks.set(measure, is_on) }
+// Sets a measure at every stop that it suits, or clears it if they all have it already.
+pub fn Policy.toggle_everywhere(edit self, measure: Measure, route: Route) {
+  stops = List.filled_by(@marks.size, stop => stop).filter(stop => measure.suits(route, stop))
+  is_on = not stops.all(stop => @marks[stop].has(measure))
+  for stop in stops { @marks[stop].set(measure, is_on) }
 }
 
 // Whether a bus that's ready to leave should stay for another second.
@@ -68,4 +77,28 @@ pub fn Policy.should_skip(
   claim if @marks[stop].skips and load == capacity and not was_passed_over { result }
 
   @marks[stop].skips and not was_passed_over and 100 * load >= @crowded_at * capacity
+}
+
+// Whether a bus should put everyone off and cross the street. It does if another is close behind
+// to take them, unless it would only land in another bunch. `across` has the gaps that it would
+// have over there.
+pub fn Policy.should_turn(
+  self,
+  stop: Size,
+  here: Gaps,
+  across: Gaps,
+  was_passed_over: Bool,
+) -> Bool {
+  claim if result {
+    @marks[stop].turns and here.behind <= @turn_gap and not was_passed_over
+  }
+
+  // It's never sent to where it would be nearer to another bus than it is now.
+  claim if result {
+    min(across.ahead, across.behind) > min(here.ahead, here.behind)
+  }
+
+  @marks[stop].turns
+    and not was_passed_over
+    and here.behind <= @turn_gap < min(across.ahead, across.behind)
 }

@@ -26,6 +26,7 @@ pub data Service {
   // These two are for each passenger.
   seconds_to_board: Seconds = 3,
   seconds_to_alight: Seconds = 1,
+  seconds_to_turn: Seconds = 45,
   // How long people keep turning up.
   hours: Hours = 3,
 }
@@ -47,6 +48,14 @@ pub fn Route.length(self) -> Int { @position_of(@stops.size) }
 pub fn Route.stop_after(self, stop: Size) -> Size { (stop + 1) % @stops.size }
 
 pub fn Route.stop_before(self, stop: Size) -> Size { (stop + @stops.size - 1) % @stops.size }
+
+// The stop across the street. Each end of the line faces itself.
+pub fn Route.stop_facing(self, stop: Size) -> Size { (@stops.size - stop) % @stops.size }
+
+// Whether crossing the street here would cut anything out of the loop.
+pub fn Route.can_turn_at(self, stop: Size) -> Bool {
+  @stop_facing(stop) != stop and @stop_facing(stop) != @stop_after(stop)
+}
 
 // A route that's busy enough for its buses to bunch within the first hour.
 pub fn sample() -> Route {

@@ -49,6 +49,13 @@ pub fn Track.approaching(self, stop: Size, remaining: Int, whole: Int) -> Int {
   (end - ((end - start) * remaining).ceil_div(whole)) % @cells.size
 }
 
+// The cell inside the loop that has `remaining` out of `whole` of the way across to a stop.
+pub fn Track.crossing_to(self, stop: Size, remaining: Int, whole: Int) -> Cell {
+  Cell { column, row } = @stop_cell(stop)
+  rows_left = 1 + (@bottom_right.row - @top_left.row - 1) * remaining / (whole + 1)
+  Cell { column, row: if row == @top_left.row { row + rows_left } else { row - rows_left } }
+}
+
 // The line that draws the road in one of its cells.
 pub fn Track.glyph(self, cell: Cell) -> Str {
   is_left = cell.column == @top_left.column

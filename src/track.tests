@@ -19,3 +19,9 @@ test "a bus moves from one stop's cell to the next one's" {
   expect road.approaching(stop, 100, 100) == road.stops[(stop + 5) % 6]
   expect road.cells[road.approaching(2, 50, 100)] == Cell { column: 15, row: 0 }
 }
+
+test "a turning bus crosses the inside of the loop" {
+  expect track(6).crossing_to(5, 45, 45) == Cell { column: 10, row: 1 }
+  expect track(6).crossing_to(5, 0, 45) == Cell { column: 10, row: 3 }
+  expect track(6).crossing_to(1, 0, 45) == Cell { column: 10, row: 1 }
+}

@@ -14,6 +14,7 @@ pub type Trip {
   // The part of the ride that was spent idle at holding points.
   pub seconds_held: Size = 0,
   pub was_left_behind: Bool = false,
+  pub readonly was_put_off: Bool = false,
 }
   claim @rider.appeared + @waited + @rode == @since
 
@@ -58,5 +59,10 @@ pub fn Trip.get_off(edit self, stop: Size, now: Size) {
 
   @rode += now - @since
   @since = now
-  @place = if stop == @rider.destination { :arrived } else { :waiting_at(stop) }
+  if stop == @rider.destination {
+    @place = :arrived
+  } else {
+    @place = :waiting_at(stop)
+    @was_put_off = true
+  }
 }

@@ -6,6 +6,8 @@ import ./look
 import ./loop_screen
 import ./policy { Measure }
 
+const warning_time = 4s
+
 pub fn show(edit app: App) {
   if app.is_running() and ui.every("tick", 1s / ticks_per_second) { app.tick() }
 
@@ -14,7 +16,13 @@ pub fn show(edit app: App) {
   policy_keys(edit app)
   clock_keys(edit app)
   if ui.is_pressed(:char('q')) { ui.quit() }
-  hints([("←→", "stop"), ("h", "hold"), ("s", "skip if crowded")])
+  if app.warning.is_empty() {
+    hints([("←→", "stop"), ("h", "hold"), ("s", "skip if crowded"), ("t", "turn early")])
+  } else {
+    ui.label(app.warning, style: look.alarm)
+    if ui.after(app.warning, warning_time) { app.warning.clear() }
+  }
+
   hints([("space", "pause"), ("+-", "speed"), ("r", "replay"), ("n", "next day"), ("q", "quit")])
 }
 
@@ -46,13 +54,14 @@ fn hints(keys: [(Str, Str)]) {
 table keys_for(measure: Measure) -> (Char, Char) {
   :hold => ('h', 'H')
   :skip => ('s', 'S')
+  :turn => ('t', 'T')
 }
 
 fn policy_keys(edit app: App) {
   for measure in Measure.all {
     (here, everywhere) = keys_for(measure)
     if ui.is_pressed(:char(here)) { app.toggle(measure) }
-    if ui.is_pressed(:char(everywhere)) { app.policy.toggle_everywhere(measure) }
+    if ui.is_pressed(:char(everywhere)) { app.toggle_everywhere(measure) }
   }
 }
 

@@ -98,3 +98,14 @@ test "s lets crowded buses skip the selected stop" {
   desk.watch_for(:skip)
   expect desk.screen().contains("skipped pickups at Market")
 }
+
+test "t turns buses at the selected stop, unless it's the end of the line" {
+  var desk = Desk.new()
+  desk.press("t")
+  expect desk.screen().contains("end of the line") and not desk.app.policy.marks[0].turns
+  desk.press("{right.repeat(4)}t+")
+  desk.watch_for(:turn)
+  expect desk.screen().contains("↕")
+  desk.press("T")
+  expect desk.app.policy.marks.count(marks => marks.turns) == 10
+}

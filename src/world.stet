@@ -73,6 +73,19 @@ pub fn World.riding_count(self) -> Int { @buses.sum(bus => Int(bus.cabin.riders.
 
 pub fn World.is_empty(self) -> Bool { @waiting_count() == 0 and @riding_count() == 0 }
 
+// A bus that's turning counts as being that much driving short of the stop where it will rejoin.
+fn World.gaps_if_turned(self, number: Size) -> Gaps {
+  facing = @route.stop_facing(@buses[number].stop)
+  seconds = @route.service.seconds_to_turn
+  var spots = @spots()
+  spots[number] = Spot {
+    position: (@stop_positions[facing] - seconds).floor_mod(@length),
+    reaches_stop_at: @now + seconds,
+  }
+
+  gaps.around(spots, number, @length)
+}
+
 // Runs one second, in which these people turn up.
 pub fn World.step(edit self, newcomers: [Rider], policy: Policy) {
   for rider in newcomers {
@@ -94,6 +107,9 @@ fn World.act(edit self, number: Size, policy: Policy) {
     :unloading => if not @deliver_one(number) { @serve_or_pass_over(number, policy) }
     :loading => if not @board_one(number) { @hold_or_leave(number, @now, policy) }
     :holding(since) => if not @board_one(number) { @hold_or_leave(number, since, policy) }
+    :emptying => if not @put_off_one(number) { @turn(number) }
+    // It came here to pick up, so it doesn't ask whether to turn again.
+    :turning => @serve(number)
   }
 }
 
@@ -110,13 +126,19 @@ fn World.deliver_one(edit self, number: Size) -> Bool {
 fn World.serve_or_pass_over(edit self, number: Size, policy: Policy) {
   Bus { stop, cabin, .. } = @buses[number]
   was_passed_over = @platforms[stop].was_passed_over
-  if policy.should_skip(stop, cabin.riders.size, cabin.capacity, was_passed_over) {
+  @platforms[stop].was_passed_over = true
+  if policy.should_turn(stop, @gaps_around(number), @gaps_if_turned(number), was_passed_over) {
+    @buses[number].activity = :emptying
+  } else if policy.should_skip(stop, cabin.riders.size, cabin.capacity, was_passed_over) {
     @drive_on(number, :skipping)
   } else {
-    @buses[number].activity = :loading
+    @serve(number)
   }
+}
 
-  @platforms[stop].was_passed_over = @buses[number].activity is not :loading
+fn World.serve(edit self, number: Size) {
+  @buses[number].activity = :loading
+  @platforms[@buses[number].stop].was_passed_over = false
 }
 
 // Returns false if the bus is full, or nobody is waiting.
@@ -146,6 +168,23 @@ fn World.drive_on(edit self, number: Size, activity: Activity) {
   stop = @buses[number].stop
   arrival = @now + @route.stops[stop].seconds_to_next
   @buses[number].head_for(@route.stop_after(stop), arrival, activity)
+  @note_left_behind(stop)
+}
+
+// Returns false if the bus is empty.
+fn World.put_off_one(edit self, number: Size) -> Bool {
+  edit bus = @buses[number]
+  rider = bus.cabin.remove_first(_ => true) else return false
+  @trips[rider].get_off(bus.stop, @now)
+  @platforms[bus.stop].queue.push_back(rider)
+  bus.busy_until = @now + @route.service.seconds_to_alight
+  true
+}
+
+fn World.turn(edit self, number: Size) {
+  stop = @buses[number].stop
+  arrival = @now + @route.service.seconds_to_turn
+  @buses[number].head_for(@route.stop_facing(stop), arrival, :turning)
   @note_left_behind(stop)
 }
 

@@ -111,3 +111,37 @@ test "two buses in a row never skip the same stop" {
   world.run_until(250, skipping_at(1))
   expect world.trips[19].was_left_behind and world.trips[19].place == :on_bus(5)
 }
+
+fn turning_at(stop: Size, turn_gap: route.Seconds) -> Policy {
+  var policy = Policy { ..no_changes, turn_gap }
+  policy.marks[stop].turns = true
+  policy
+}
+
+// Bus 0 takes 270 seconds to load these, so at stop 1 bus 1 is only 30 seconds behind it.
+const late_load = crowd(1, 0, 1) + crowd(89, 0, 2)
+
+test "a bus turns when another is close behind, and those put off wait for that one" {
+  policy = turning_at(1, 29)
+  var world = run(hexagon(2, 99), late_load, 380, policy)
+  expect world.trips[0].place is :arrived and not world.trips[0].was_put_off
+  expect world.trips[1].place == :waiting_at(1) and world.times()[1] == (3 + 9, 368)
+
+  world.run_until(480, policy)
+  expect world.buses[0].activity is :turning and world.buses[0].stop == 5
+  expect world.gaps_around(0) == Gaps { ahead: 225, behind: 375 }
+
+  // Bus 1 gets there at 400, and takes 267 seconds to load them all.
+  world.run_until(999, policy)
+  expect world.is_empty() and world.times()[1] == (3 + 29, 368 + 267 + 100)
+  expect world.trips.count(trip => trip.was_put_off) == 89
+}
+
+test "a bus doesn't turn if the next is too far behind" {
+  expect run(hexagon(2, 99), late_load, 399, turning_at(1, 28))
+    == run(hexagon(2, 99), late_load, 399)
+}
+
+test "a bus doesn't turn into another bunch" {
+  expect run(hexagon(12, 99), [], 999, turning_at(1, 60)) == run(hexagon(12, 99), [], 999)
+}
