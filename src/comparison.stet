@@ -1,0 +1,79 @@
+// Sets each person's trip beside the same person's trip in the other copy. Trips that aren't over
+// count with the time that they've taken so far.
+import ./trip { Trip }
+
+// A change of this many seconds is counted as a large one.
+pub const large_change = 300
+
+pub data Times { waiting: Int = 0, riding: Int = 0 }
+
+fn Times.add(edit self, trip: Trip, now: Size) {
+  @waiting += trip.waiting_time(now)
+  @riding += trip.riding_time(now)
+}
+
+// The people who gained, or those who lost, and by how many seconds in all.
+pub data Side { riders: Int = 0, large_changes: Int = 0, seconds: Int = 0 }
+
+fn Side.add(edit self, seconds: Int) {
+  @riders += 1
+  @seconds += seconds
+  if seconds >= large_change { @large_changes += 1 }
+}
+
+// The totals for a group of people.
+pub data Tally {
+  riders: Int = 0,
+  yours: Times = Times {},
+  baseline: Times = Times {},
+  better: Side = Side {},
+  worse: Side = Side {},
+  // These two count people in the planner's copy.
+  left_behind: Int = 0,
+  put_off: Int = 0,
+}
+
+fn Tally.add(edit self, yours: Trip, baseline: Trip, now: Size) {
+  @riders += 1
+  @yours.add(yours, now)
+  @baseline.add(baseline, now)
+  lost = seconds_lost(yours, baseline, now)
+  if lost > 0 { @worse.add(lost) }
+  if lost < 0 { @better.add(-lost) }
+  if yours.was_left_behind { @left_behind += 1 }
+  if yours.was_put_off { @put_off += 1 }
+}
+
+// This is negative if the policy has saved them time.
+pub fn seconds_lost(yours: Trip, baseline: Trip, now: Size) -> Int {
+  yours.total_time(now) - baseline.total_time(now)
+}
+
+// People count under the stop where they first waited, even if they were put off at another.
+pub data Comparison { by_stop: List<Tally>, overall: Tally }
+
+pub fn compare(yours: [Trip], baseline: [Trip], stop_count: Size, now: Size) -> Comparison {
+  require yours.size == baseline.size
+
+  var by_stop = List.filled(stop_count, Tally {}), overall = Tally {}
+  for index, trip in yours {
+    by_stop[trip.rider.origin].add(trip, baseline[index], now)
+    overall.add(trip, baseline[index], now)
+  }
+
+  Comparison { by_stop, overall }
+}
+
+// The indexes of everyone from a stop who is worse off, beginning with the worst.
+pub fn worse_off(yours: [Trip], baseline: [Trip], stop: Size, now: Size) -> List<Size> {
+  require yours.size == baseline.size
+
+  var found = List<Size>()
+  for index, trip in yours {
+    if trip.rider.origin == stop and seconds_lost(trip, baseline[index], now) > 0 {
+      found.push(index)
+    }
+  }
+
+  found.sorted_by(index => -seconds_lost(yours[index], baseline[index], now))
+}
