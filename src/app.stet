@@ -8,7 +8,13 @@ pub const ticks_per_second = 20
 // Simulated seconds in each tick.
 const speeds: [Size; 6] = [1, 3, 6, 15, 60, 300]
 
+pub table Screen | title: Str | key: Char {
+  loops          | "Loops"    | '1'
+  compare        | "Compare"  | '2'
+}
+
 pub data App {
+  screen: Screen = :loops,
   experiment: Experiment,
   policy: Policy,
   day: Int = 1,

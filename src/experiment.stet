@@ -1,5 +1,6 @@
 // One day on two copies of a route: `yours` follows the planner's policy, and `baseline` doesn't.
 import random { Rng }
+import ./comparison { Comparison }
 import ./demand
 import ./policy { Policy }
 import ./route { Route }
@@ -34,4 +35,8 @@ pub fn Experiment.advance(edit self, seconds: Size, policy: Policy) {
     if @is_over() { return }
     @step(policy)
   }
+}
+
+pub fn Experiment.compare(self) -> Comparison {
+  comparison.compare(@yours.trips, @baseline.trips, @baseline.platforms.size, @now())
 }

@@ -5,6 +5,8 @@ import ./policy { Marks, Measure }
 pub const plain = Style {}
 pub const muted = Style { dim: true }
 pub const strong = Style { bold: true }
+pub const gain = Style { color: :green }
+pub const loss = Style { color: :red }
 pub const alarm = Style { color: :red, bold: true }
 
 pub const yours_title = "With your policy"
@@ -24,14 +26,46 @@ pub fn initials(marks: Marks) -> List<Run> {
   })
 }
 
-// Minutes and seconds, as in 12:05.
+// Minutes and seconds, as in 12:05. Longer times are in hours, so that they fit the same column.
 pub fn span(seconds: Int) -> Text {
   require seconds >= 0
 
+  if seconds >= 100 * 3600 { return "{seconds / 3600}h" }
+  if seconds >= 100 * 60 { return clock(seconds) }
   "{seconds / 60}:{(seconds % 60).zero_pad(2)}"
 }
 
 // The time since the day began, as in 1h05.
 pub fn clock(seconds: Int) -> Text { "{seconds / 3600}h{(seconds / 60 % 60).zero_pad(2)}" }
 
-expect span(725) == "12:05" and clock(3959) == "1h05"
+pub fn change(seconds: Int) -> Text {
+  if seconds < 0 { "-{span(-seconds)}" } else if seconds > 0 { "+{span(seconds)}" } else { "·" }
+}
+
+pub fn for_change(seconds: Int) -> Style {
+  if seconds < 0 { gain } else if seconds > 0 { loss } else { muted }
+}
+
+// Rounds to the nearest second.
+fn per_rider(seconds: Int, riders: Int) -> Int { (seconds + riders / 2) / riders }
+
+pub fn average(seconds: Int, riders: Int) -> Text {
+  if riders == 0 { "·" } else { span(per_rider(seconds, riders)) }
+}
+
+// This is between the rounded averages, so that it agrees with them when they're shown beside it.
+pub fn average_change(baseline: Int, yours: Int, riders: Int) -> Int {
+  if riders == 0 { 0 } else { per_rider(yours, riders) - per_rider(baseline, riders) }
+}
+
+pub fn count(riders: Int) -> Text {
+  if riders < 100_000 { "{riders}" } else { "{riders / 1000}k" }
+}
+
+// A table's cell, aligned to the right.
+pub fn cell(text: Str, width: Size, style: Style = plain) -> Run {
+  Run { text: text.pad_start(width), style }
+}
+
+expect span(725) == "12:05" and span(7500) == "2h05" and span(400_000) == "111h"
+expect change(-61) == "-1:01" and change(5) == "+0:05" and average(119, 2) == "1:00"

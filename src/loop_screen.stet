@@ -3,6 +3,7 @@ import extra/term_ui as ui
 import extra/tui { Frame, Run, Style }
 import ./app { App }
 import ./bus { Bus }
+import ./comparison { Tally }
 import ./gaps
 import ./look
 import ./policy { Policy }
@@ -17,7 +18,29 @@ const bunch_ratio = 8
 // Each dot is one person.
 const dots = ["", "⡀", "⡄", "⡆", "⡇", "⣇", "⣧", "⣷", "⣿"]
 
-pub fn show(edit app: App) {
+pub fn show(app: App) {
+  both_copies(app)
+  comparison = app.experiment.compare()
+  ui.row(gap: 2, () => {
+    stop = tui.truncate(app.route().stops[app.selected_stop].name, 12)
+    ui.styled_text(summary(stop, comparison.by_stop[app.selected_stop]), wraps: false, width: :fill)
+    ui.styled_text(summary("Everyone", comparison.overall), wraps: false)
+  })
+}
+
+fn summary(group: Str, tally: Tally) -> List<Run> {
+  wait = look.average_change(tally.baseline.waiting, tally.yours.waiting, tally.riders)
+  ride = look.average_change(tally.baseline.riding, tally.yours.riding, tally.riders)
+  [
+    Run { text: group, style: look.strong },
+    Run { text: " wait " },
+    Run { text: look.change(wait), style: look.for_change(wait) },
+    Run { text: " ride " },
+    Run { text: look.change(ride), style: look.for_change(ride) },
+  ]
+}
+
+fn both_copies(app: App) {
   // The loops are the same size, so that buses in the same place are drawn in the same place.
   ui.with_size((_, rows) => {
     ui.column(height: :fixed(rows / 2), () => {
@@ -28,9 +51,6 @@ pub fn show(edit app: App) {
       one_copy(look.baseline_title, app.experiment.baseline, Policy.unchanged(app.route()), none)
     })
   })
-
-  if ui.is_pressed(:right) or ui.is_pressed(:down) { app.select_next() }
-  if ui.is_pressed(:left) or ui.is_pressed(:up) { app.select_previous() }
 }
 
 fn one_copy(title: Str, world: World, policy: Policy, selected: Size?) {
@@ -68,7 +88,7 @@ fn news(world: World) -> Run {
 }
 
 fn draw(edit frame: Frame, world: World, policy: Policy, selected: Size?) {
-  if frame.columns < 20 or frame.rows < 7 {
+  if frame.columns < 20 or frame.rows < 8 {
     return frame.put(0, 0, "The window is too small for the loop.", look.muted)
   }
 

@@ -1,7 +1,8 @@
 // The frame around the screens, and the keys that they share.
 import extra/term_ui as ui
-import extra/tui { Run }
-import ./app { App, ticks_per_second }
+import extra/tui { Run, Style }
+import ./app { App, Screen, ticks_per_second }
+import ./compare_screen
 import ./look
 import ./loop_screen
 import ./policy { Measure }
@@ -11,8 +12,12 @@ const warning_time = 4s
 pub fn show(edit app: App) {
   if app.is_running() and ui.every("tick", 1s / ticks_per_second) { app.tick() }
 
-  ui.label(status(app), align: :right)
-  loop_screen.show(edit app)
+  header(edit app)
+  match app.screen {
+    :loops => loop_screen.show(app)
+    :compare => compare_screen.show(edit app)
+  }
+
   policy_keys(edit app)
   clock_keys(edit app)
   if ui.is_pressed(:char('q')) { ui.quit() }
@@ -24,6 +29,18 @@ pub fn show(edit app: App) {
   }
 
   hints([("space", "pause"), ("+-", "speed"), ("r", "replay"), ("n", "next day"), ("q", "quit")])
+}
+
+fn header(edit app: App) {
+  ui.row(() => {
+    for screen in Screen.all {
+      style = if screen == app.screen { Style { reverse: true, bold: true } } else { look.muted }
+      ui.label(" {screen.key} {screen.title} ", style: style)
+      if ui.is_pressed(:char(screen.key)) { app.screen = screen }
+    }
+
+    ui.label(status(app), align: :right, width: :fill)
+  })
 }
 
 fn status(app: App) -> Text {
@@ -58,6 +75,8 @@ table keys_for(measure: Measure) -> (Char, Char) {
 }
 
 fn policy_keys(edit app: App) {
+  if ui.is_pressed(:right) { app.select_next() }
+  if ui.is_pressed(:left) { app.select_previous() }
   for measure in Measure.all {
     (here, everywhere) = keys_for(measure)
     if ui.is_pressed(:char(here)) { app.toggle(measure) }

@@ -109,3 +109,49 @@ test "t turns buses at the selected stop, unless it's the end of the line" {
   desk.press("T")
   expect desk.app.policy.marks.count(marks => marks.turns) == 10
 }
+
+fn Desk.finish_day(edit self) {
+  @press("+++++")
+  while @app.is_running() { @watch(1) }
+}
+
+// The words of the line that begins with this text.
+fn Desk.row(edit self, start: Str) -> List<Text> {
+  screen = @screen()
+  line =
+    screen.lines().first_where(each => each.starts_with(start)) else panic("there's no such row")
+  line.words().map(word => "{word}")
+}
+
+fn mean(seconds: [Int]) -> Int {
+  (F64(seconds.sum()) / F64(seconds.size)).round().to_int() else panic("there's nothing to average")
+}
+
+test "the comparison shows the times of the people who began at each stop" {
+  var desk = Desk.new()
+  desk.press("2")
+  expect desk.screen().contains("Nobody's trip has changed yet")
+  desk.press("h{right}{right}{right}s{right}t")
+  desk.finish_day()
+
+  // Library is where buses turn, so people from other stops wait there too.
+  yours = desk.app.experiment.yours.trips.filter(trip => trip.rider.origin == 4)
+  alone = desk.app.experiment.baseline.trips.filter(trip => trip.rider.origin == 4)
+  now = desk.app.experiment.now()
+  waits = [alone, yours].map(trips => mean(trips.map(trip => trip.waiting_time(now))))
+  rides = [alone, yours].map(trips => mean(trips.map(trip => trip.riding_time(now))))
+  later = List.filled_by(yours.size, index => yours[index].since - alone[index].since)
+  expect desk.row("Library")[..11] == [
+    "Library",
+    "T",
+    "{yours.size}",
+    look.span(waits[0]),
+    look.span(waits[1]),
+    look.change(waits[1] - waits[0]),
+    look.span(rides[0]),
+    look.span(rides[1]),
+    look.change(rides[1] - rides[0]),
+    "{later.count(seconds => seconds < 0)}",
+    "{later.count(seconds => seconds > 0)}",
+  ]
+}
