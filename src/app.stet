@@ -8,9 +8,10 @@ pub const ticks_per_second = 20
 // Simulated seconds in each tick.
 const speeds: [Size; 6] = [1, 3, 6, 15, 60, 300]
 
-pub table Screen | title: Str | key: Char {
-  loops          | "Loops"    | '1'
-  compare        | "Compare"  | '2'
+pub table Screen | title: Str  | key: Char {
+  loops          | "Loops"     | '1'
+  compare        | "Compare"   | '2'
+  people         | "Worse off" | '3'
 }
 
 pub data App {
@@ -19,6 +20,7 @@ pub data App {
   policy: Policy,
   day: Int = 1,
   selected_stop: Size = 0,
+  selected_person: Size = 0,
   speed: Size = 2,
   is_paused: Bool = false,
   warning: Text = "",

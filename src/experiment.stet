@@ -40,3 +40,7 @@ pub fn Experiment.advance(edit self, seconds: Size, policy: Policy) {
 pub fn Experiment.compare(self) -> Comparison {
   comparison.compare(@yours.trips, @baseline.trips, @baseline.platforms.size, @now())
 }
+
+pub fn Experiment.worse_off(self, stop: Size) -> List<Size> {
+  comparison.worse_off(@yours.trips, @baseline.trips, stop, @now())
+}

@@ -5,6 +5,7 @@ import ./app { App, Screen, ticks_per_second }
 import ./compare_screen
 import ./look
 import ./loop_screen
+import ./people_screen
 import ./policy { Measure }
 
 const warning_time = 4s
@@ -16,6 +17,7 @@ pub fn show(edit app: App) {
   match app.screen {
     :loops => loop_screen.show(app)
     :compare => compare_screen.show(edit app)
+    :people => people_screen.show(edit app)
   }
 
   policy_keys(edit app)

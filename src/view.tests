@@ -155,3 +155,16 @@ test "the comparison shows the times of the people who began at each stop" {
     "{later.count(seconds => seconds > 0)}",
   ]
 }
+
+test "everyone whom the comparison calls worse off is listed, with what happened to them" {
+  var desk = Desk.new()
+  desk.press("3")
+  expect desk.screen().contains("0 people from Depot worse off")
+  desk.press("h{right}{right}{right}s{right}t{left}2")
+  desk.finish_day()
+  worse = desk.row("Market")[10]
+  desk.press("3")
+  screen = desk.screen()
+  expect screen.contains("{worse} people from Market worse off")
+  expect screen.contains("left behind") and screen.contains("put off") and screen.contains("held ")
+}
