@@ -14,10 +14,15 @@ pub table Screen | title: Str  | key: Char {
   people         | "Worse off" | '3'
 }
 
+pub type Dialog = help | thresholds(selected: Measure)
+
 pub data App {
   screen: Screen = :loops,
+  dialog: Dialog? = none,
   experiment: Experiment,
   policy: Policy,
+  // When the policy last changed, if part of the day had already run under another one.
+  policy_changed_at: Size? = none,
   day: Int = 1,
   selected_stop: Size = 0,
   selected_person: Size = 0,
@@ -37,7 +42,10 @@ pub fn App.tick(edit self) { @experiment.advance(speeds[@speed], @policy) }
 pub fn App.is_running(self) -> Bool { not @is_paused and not @experiment.is_over() }
 
 // Starts the day again, with the same passengers and the policy as it now stands.
-pub fn App.replay(edit self) { @experiment = Experiment.new(@route(), @day) }
+pub fn App.replay(edit self) {
+  @experiment = Experiment.new(@route(), @day)
+  @policy_changed_at = none
+}
 
 pub fn App.next_day(edit self) {
   @day += 1
@@ -57,6 +65,7 @@ pub fn App.select_previous(edit self) { @selected_stop = @route().stop_before(@s
 pub fn App.toggle(edit self, measure: Measure) {
   if measure.suits(@route(), @selected_stop) {
     @policy.toggle(measure, @selected_stop)
+    @note_policy_change()
   } else {
     @warning = "Every bus turns here already: it's the end of the line."
   }
@@ -64,4 +73,14 @@ pub fn App.toggle(edit self, measure: Measure) {
 
 pub fn App.toggle_everywhere(edit self, measure: Measure) {
   @policy.toggle_everywhere(measure, @route())
+  @note_policy_change()
+}
+
+pub fn App.adjust(edit self, measure: Measure, steps: Int) {
+  @policy.adjust(measure, steps)
+  @note_policy_change()
+}
+
+fn App.note_policy_change(edit self) {
+  if @experiment.now() > 0 { @policy_changed_at = @experiment.now() }
 }

@@ -1,4 +1,5 @@
 // The styles and wording that the screens share.
+import extra/term_ui as ui
 import extra/tui { Color, Run, Style }
 import ./policy { Marks, Measure }
 
@@ -65,6 +66,17 @@ pub fn count(riders: Int) -> Text {
 // A table's cell, aligned to the right.
 pub fn cell(text: Str, width: Size, style: Style = plain) -> Run {
   Run { text: text.pad_start(width), style }
+}
+
+// A line of keys and what they do.
+pub fn hints(keys: [(Str, Str)]) {
+  var runs = List<Run>()
+  for (key, meaning) in keys {
+    runs.push(Run { text: key, style: strong })
+    runs.push(Run { text: " {meaning}  ", style: muted })
+  }
+
+  ui.styled_text(runs, wraps: false)
 }
 
 expect span(725) == "12:05" and span(7500) == "2h05" and span(400_000) == "111h"

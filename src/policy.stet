@@ -54,6 +54,15 @@ pub fn Policy.toggle_everywhere(edit self, measure: Measure, route: Route) {
   for stop in stops { @marks[stop].set(measure, is_on) }
 }
 
+// Moves a measure's threshold up or down, unless that would take it out of its range.
+pub fn Policy.adjust(edit self, measure: Measure, steps: Int) {
+  match measure {
+    :hold => @max_hold = Seconds.of(@max_hold + 10 * steps) else return
+    :skip => @crowded_at = Percent.of(@crowded_at + 5 * steps) else return
+    :turn => @turn_gap = Seconds.of(@turn_gap + 10 * steps) else return
+  }
+}
+
 // Whether a bus that's ready to leave should stay for another second.
 pub fn Policy.should_hold(self, stop: Size, gaps: Gaps, seconds_held: Int) -> Bool {
   claim result == (@marks[stop].holds and gaps.ahead < gaps.behind and seconds_held < @max_hold)

@@ -1,9 +1,10 @@
 // The frame around the screens, and the keys that they share.
 import extra/term_ui as ui
-import extra/tui { Run, Style }
+import extra/tui { Style }
 import ./app { App, Screen, ticks_per_second }
 import ./compare_screen
-import ./look
+import ./dialogs
+import ./look { hints }
 import ./loop_screen
 import ./people_screen
 import ./policy { Measure }
@@ -21,16 +22,8 @@ pub fn show(edit app: App) {
   }
 
   policy_keys(edit app)
-  clock_keys(edit app)
-  if ui.is_pressed(:char('q')) { ui.quit() }
-  if app.warning.is_empty() {
-    hints([("←→", "stop"), ("h", "hold"), ("s", "skip if crowded"), ("t", "turn early")])
-  } else {
-    ui.label(app.warning, style: look.alarm)
-    if ui.after(app.warning, warning_time) { app.warning.clear() }
-  }
-
-  hints([("space", "pause"), ("+-", "speed"), ("r", "replay"), ("n", "next day"), ("q", "quit")])
+  common_keys(edit app)
+  dialogs.show(edit app)
 }
 
 fn header(edit app: App) {
@@ -59,16 +52,6 @@ fn status(app: App) -> Text {
   "Day {app.day}  {look.clock(app.experiment.now())}  {pace}"
 }
 
-fn hints(keys: [(Str, Str)]) {
-  var runs = List<Run>()
-  for (key, meaning) in keys {
-    runs.push(Run { text: key, style: look.strong })
-    runs.push(Run { text: " {meaning}  ", style: look.muted })
-  }
-
-  ui.styled_text(runs, wraps: false)
-}
-
 // The keys that toggle a measure at the selected stop, and at every stop.
 table keys_for(measure: Measure) -> (Char, Char) {
   :hold => ('h', 'H')
@@ -84,12 +67,41 @@ fn policy_keys(edit app: App) {
     if ui.is_pressed(:char(here)) { app.toggle(measure) }
     if ui.is_pressed(:char(everywhere)) { app.toggle_everywhere(measure) }
   }
+
+  if ui.is_pressed(:char('w')) { app.dialog = :thresholds(:hold) }
+  ui.row(() => {
+    hints([("←→", "stop"), ("h", "hold"), ("s", "skip"), ("t", "turn early"), ("w", "when")])
+    if app.policy_changed_at is some(time) {
+      ui.label(
+        "changed at {look.clock(time)}: r replays",
+        style: Style { color: :yellow },
+        align: :right,
+        width: :fill,
+      )
+    }
+  })
 }
 
-fn clock_keys(edit app: App) {
+fn common_keys(edit app: App) {
   if ui.is_pressed(:char(' ')) { app.is_paused = not app.is_paused }
   if ui.is_pressed(:char('+')) or ui.is_pressed(:char('=')) { app.speed_up() }
   if ui.is_pressed(:char('-')) { app.slow_down() }
   if ui.is_pressed(:char('r')) { app.replay() }
   if ui.is_pressed(:char('n')) { app.next_day() }
+  if ui.is_pressed(:char('?')) { app.dialog = :help }
+  if ui.is_pressed(:char('q')) { ui.quit() }
+
+  if app.warning.is_empty() {
+    hints([
+      ("space", "pause"),
+      ("+-", "speed"),
+      ("r", "replay"),
+      ("n", "next day"),
+      ("?", "help"),
+      ("q", "quit"),
+    ])
+  } else {
+    ui.label(app.warning, style: look.alarm)
+    if ui.after(app.warning, warning_time) { app.warning.clear() }
+  }
 }

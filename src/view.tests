@@ -33,6 +33,7 @@ fn Desk.watch_for(edit self, measure: Measure) {
   }
 }
 
+const down = "\x1b[B"
 const right = "\x1b[C"
 const left = "\x1b[D"
 
@@ -167,4 +168,31 @@ test "everyone whom the comparison calls worse off is listed, with what happened
   screen = desk.screen()
   expect screen.contains("{worse} people from Market worse off")
   expect screen.contains("left behind") and screen.contains("put off") and screen.contains("held ")
+}
+
+test "w adjusts the thresholds, which stay in range" {
+  var desk = Desk.new()
+  desk.press("w{right}{down}{right.repeat(20)}{down}{left.repeat(20)}")
+  expect desk.screen().contains("at most 1:40") and desk.screen().contains("100% full")
+  desk.press("w")
+  policy = desk.app.policy
+  expect (policy.max_hold, policy.crowded_at, policy.turn_gap) == (100, 100, 10)
+  expect desk.app.dialog is none and desk.app.selected_stop == 0
+}
+
+test "she's told if the results come partly from an earlier policy" {
+  var desk = Desk.new()
+  desk.press("h")
+  desk.watch(10)
+  expect not desk.screen().contains("changed at")
+  desk.press(each("s", "T", "w{left}w"))
+  expect desk.screen().contains("changed at 0h01")
+  desk.press("r")
+  expect not desk.screen().contains("changed at")
+}
+
+test "the help fits the screen" {
+  var desk = Desk.new()
+  desk.press("?")
+  expect desk.screen().contains("A late bus") and desk.screen().contains("people waiting")
 }

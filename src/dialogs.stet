@@ -1,0 +1,67 @@
+// The boxes that open over a screen.
+import extra/term_ui as ui
+import ./app { App }
+import ./look { hints }
+import ./policy { Measure, Policy }
+
+const help_text = """
+  A late bus finds more people, loads for longer and falls further behind.
+  Both loops get the same people at the same times. You control the top one.
+
+  ← →  choose a stop. A capital H, S or T sets or clears every stop.
+  h    hold a bus here while its gap ahead is shorter than its gap behind
+  s    let a crowded bus drop off here without picking up
+  t    put everyone off here and cross the street, if a bus is close behind
+  w    say when: how long a hold, how crowded, and how close behind
+
+  A change takes effect at once. r replays the whole day with it, for the
+  same people, and n brings different people.
+
+  A 34▸  bus A with 34 aboard: green, yellow from 2/3 full, red when full
+  ▪ at a stop   ‖ held   ! skipped pickups   ↕ turning   ⣿⡆11 people waiting
+  """
+
+pub fn show(edit app: App) {
+  dialog = app.dialog else return
+  match dialog {
+    :help => help(edit app)
+    :thresholds(selected) => thresholds(edit app, selected)
+  }
+}
+
+fn help(edit app: App) {
+  ui.dialog("help", "Three Buses at Once", width: :fixed(78), gap: 1, () => {
+    ui.text(help_text)
+    hints([("esc", "close")])
+    close_on(edit app, '?')
+  })
+}
+
+fn thresholds(edit app: App, selected: Measure) {
+  ui.dialog("thresholds", "When to step in", width: :fixed(56), gap: 1, () => {
+    count = Measure.all.size
+    row = ui.list("measures", count, Int(selected), height: :fixed(count), at => {
+      ui.label(threshold(app.policy, Measure.all[at]))
+    })
+
+    app.dialog = :thresholds(Measure.all[row])
+    if ui.is_pressed(:left) { app.adjust(selected, -1) }
+    if ui.is_pressed(:right) { app.adjust(selected, 1) }
+    hints([("↑↓", "choose"), ("←→", "change"), ("esc", "close")])
+    close_on(edit app, 'w')
+  })
+}
+
+fn threshold(policy: Policy, measure: Measure) -> Text {
+  match measure {
+    :hold => "Hold for at most {look.span(policy.max_hold)}"
+    :skip => "Skip pickups when at least {policy.crowded_at}% full"
+    :turn => "Turn early when the next bus is within {look.span(policy.turn_gap)}"
+  }
+}
+
+// The key that opened a dialog closes it, as the usual ones do.
+fn close_on(edit app: App, opener: Char) {
+  if ui.is_pressed(:escape) or ui.is_pressed(:enter) { app.dialog = none }
+  if ui.is_pressed(:char(opener)) or ui.is_pressed(:char('q')) { app.dialog = none }
+}
