@@ -1,7 +1,11 @@
 // The state of the interface, and what the planner can do to it. It knows nothing about the screen.
+part editing
+
+import unicode
 import ./experiment { Experiment }
-import ./policy { Measure, Policy }
-import ./route { Route }
+import ./fields { Field, StopField }
+import ./policy { Marks, Measure, Policy }
+import ./route { Route, min_stops, new_stop }
 
 pub const ticks_per_second = 20
 
@@ -12,9 +16,10 @@ pub table Screen | title: Str  | key: Char {
   loops          | "Loops"     | '1'
   compare        | "Compare"   | '2'
   people         | "Worse off" | '3'
+  route          | "Route"     | '4'
 }
 
-pub type Dialog = help | thresholds(selected: Measure)
+pub type Dialog = help | thresholds(selected: Measure) | entry(Entry)
 
 pub data App {
   screen: Screen = :loops,
@@ -26,6 +31,9 @@ pub data App {
   day: Int = 1,
   selected_stop: Size = 0,
   selected_person: Size = 0,
+  route_column: Size = 0,
+  service_row: Size = 0,
+  history: List<Earlier> = [],
   speed: Size = 2,
   is_paused: Bool = false,
   warning: Text = "",
@@ -39,11 +47,16 @@ pub fn App.route(self) -> read Route { @experiment.baseline.route }
 
 pub fn App.tick(edit self) { @experiment.advance(speeds[@speed], @policy) }
 
-pub fn App.is_running(self) -> Bool { not @is_paused and not @experiment.is_over() }
+// The clock stands still on the route's screen, so that she sees the new day from its start.
+pub fn App.is_stopped(self) -> Bool { @is_paused or @screen is :route }
+
+pub fn App.is_running(self) -> Bool { not @is_stopped() and not @experiment.is_over() }
 
 // Starts the day again, with the same passengers and the policy as it now stands.
-pub fn App.replay(edit self) {
-  @experiment = Experiment.new(@route(), @day)
+pub fn App.replay(edit self) { @start_day(@route()) }
+
+fn App.start_day(edit self, route: Route) {
+  @experiment = Experiment.new(route, @day)
   @policy_changed_at = none
 }
 

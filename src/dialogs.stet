@@ -1,6 +1,7 @@
 // The boxes that open over a screen.
 import extra/term_ui as ui
-import ./app { App }
+import ./app { App, Entry }
+import ./fields
 import ./look { hints }
 import ./policy { Measure, Policy }
 
@@ -26,6 +27,7 @@ pub fn show(edit app: App) {
   match dialog {
     :help => help(edit app)
     :thresholds(selected) => thresholds(edit app, selected)
+    :entry(entry) => field_entry(edit app, entry)
   }
 }
 
@@ -58,6 +60,27 @@ fn threshold(policy: Policy, measure: Measure) -> Text {
     :skip => "Skip pickups when at least {policy.crowded_at}% full"
     :turn => "Turn early when the next bus is within {look.span(policy.turn_gap)}"
   }
+}
+
+fn field_entry(edit app: App, take entry: Entry) {
+  (title, prompt) = match entry.field {
+    :of_stop(stop, field) => ("{app.route().stops[stop].name}", field.prompt)
+    :of_service(field) => ("{field.title}", field.prompt)
+  }
+
+  ui.dialog("entry {entry.field}", title, width: :fixed(58), () => {
+    ui.label(prompt)
+    is_submitted =
+      ui.text_input("value", edit entry.typed, placeholder: fields.shown(app.route(), entry.field))
+    ui.label(
+      if entry.was_refused { "That isn't a whole number in the range." } else { "" },
+      style: look.alarm,
+    )
+    hints([("enter", "accept"), ("esc", "close")])
+    app.dialog = :entry(entry)
+    if is_submitted { app.submit(entry) }
+    if ui.is_pressed(:escape) { app.dialog = none }
+  })
 }
 
 // The key that opened a dialog closes it, as the usual ones do.

@@ -20,6 +20,10 @@ pub data Stop {
   seconds_to_next: Seconds,
 }
 
+pub fn new_stop(name: Name) -> Stop {
+  Stop { name, riders_per_hour: 60, draw: 1, seconds_to_next: 90 }
+}
+
 pub data Service {
   buses: BusCount = 6,
   capacity: Capacity = 70,

@@ -8,6 +8,7 @@ import ./look { hints }
 import ./loop_screen
 import ./people_screen
 import ./policy { Measure }
+import ./route_screen
 
 const warning_time = 4s
 
@@ -19,9 +20,10 @@ pub fn show(edit app: App) {
     :loops => loop_screen.show(app)
     :compare => compare_screen.show(edit app)
     :people => people_screen.show(edit app)
+    :route => route_screen.show(edit app)
   }
 
-  policy_keys(edit app)
+  if app.screen is not :route { policy_keys(edit app) }
   common_keys(edit app)
   dialogs.show(edit app)
 }
@@ -41,7 +43,7 @@ fn header(edit app: App) {
 fn status(app: App) -> Text {
   pace = if app.experiment.is_over() {
     "all arrived"
-  } else if app.is_paused {
+  } else if app.is_stopped() {
     "paused"
   } else if app.experiment.is_open() {
     "{app.times_real_speed()}×"

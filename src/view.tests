@@ -1,4 +1,4 @@
-import ./route { sample }
+import ./route { Stop, sample }
 
 // A planner at a terminal of 80 by 24.
 type Desk { app: App, session: ui.Session }
@@ -195,4 +195,69 @@ test "the help fits the screen" {
   var desk = Desk.new()
   desk.press("?")
   expect desk.screen().contains("A late bus") and desk.screen().contains("people waiting")
+}
+
+test "she can enter a route of her own, and both copies run it" {
+  var desk = Desk.new()
+  desk.watch(10)
+  desk.press("4c\rQuay 1\r{down}a Zoë's square \r300\r\r45\r{right.repeat(4)}\r2\r")
+  route = desk.app.route()
+  expect route.stops.map(stop => "{stop.name}") == ["Quay 1", "Stop 2", "Zoë's square"]
+  expect route.stops[2]
+    == Stop { name: "Zoë's square", riders_per_hour: 300, draw: 1, seconds_to_next: 45 }
+  expect desk.app.experiment.now() == 0 and desk.app.experiment.yours.buses.size == 2
+  desk.press("1")
+  expect desk.screen().count("Quay 1") == 2
+}
+
+test "a number that's out of range is asked for again" {
+  var desk = Desk.new()
+  desk.press("4{right}\r-5\r")
+  expect desk.screen().contains("isn't a whole number") and desk.app.route() == sample()
+  desk.press("5\r")
+  expect desk.row("Depot")[..4] == ["Depot", "5", "2", "100"]
+}
+
+test "marks stay with their stops, and an undo brings both back" {
+  var desk = Desk.new()
+  desk.press("h{right}{right}s{left}{left}4x")
+  expect desk.app.route().stops[1].name == "Station" and desk.app.policy.marks[1].skips
+  expect not desk.app.policy.marks[0].holds
+  desk.press("u")
+  expect desk.app.route() == sample()
+  expect desk.app.policy.marks[0].holds and desk.app.policy.marks[2].skips
+}
+
+test "a turning point that becomes the end of the line is dropped, and she's told" {
+  var desk = Desk.new()
+  desk.press("{right}t{left}4x")
+  expect not desk.app.policy.marks[0].turns
+  expect desk.screen().contains("no longer turn early at Elm Park")
+}
+
+test "the last two stops can't be removed" {
+  var desk = Desk.new()
+  desk.press("4" + "x".repeat(12))
+  expect desk.app.route().stops.size == 2 and desk.screen().contains("at least two stops")
+}
+
+type Action = key(u8) | number(u8) | resize(u8, u8) | watch
+
+test "no keys or window size can break a screen" (actions: List<Action>) {
+  var desk = Desk.new()
+  for action in actions {
+    match action {
+      :key(choice) => {
+        events = desk.session.active_events()
+        desk.session.send_event(events[choice % events.size])
+      }
+      :number(number) => desk.press("4\r{number}\r1")
+      :resize(columns, rows) => desk.session.resize((columns, rows / 4))
+      :watch => desk.watch(3)
+    }
+
+    _ = desk.screen()
+    expect desk.app.selected_stop < desk.app.route().stops.size
+    expect desk.app.policy.marks.size == desk.app.route().stops.size
+  }
 }
