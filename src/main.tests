@@ -1,9 +1,10 @@
 // These tests run the real main on a fake terminal. Time is simulated, so waiting takes no time.
 import sockets { FakeSignals }
-import system { FakeEnv, FakeLog, FakeStdin, FakeStdout }
+import system { FakeDisk, FakeEnv, FakeLog, FakeStdin, FakeStdout }
 import unix { FakeTerminal }
 
 with Env = FakeEnv.new(),
+  Fs, Disk, FileInfo, FileControl = FakeDisk.new(),
   Log = FakeLog.new(),
   Signals = FakeSignals.new(),
   Stdin = FakeStdin { input: [], stays_open: true },
@@ -35,4 +36,55 @@ test "the terminal is put back after SIGTERM" {
 test "it says so if there's no terminal" {
   Terminal.attached = false
   expect main() == 1 and Log.lines.any(line => line.contains("can't use the terminal"))
+}
+
+// Renames the first stop.
+const rename = "4\rFerry\r"
+
+fn first_saved_stop() -> Text { RouteFile.open("route.json").saved.stops[0].name }
+
+test "a route that she enters is there the next time" {
+  run_as_written()
+  Env.arguments = ["route.json"]
+  Stdin.after(1s, "{rename}q")
+  expect main() == 0 and first_saved_stop() == "Ferry"
+
+  Stdout.out.clear()
+  Stdin.after(1s, "q")
+  expect main() == 0 and Stdout.out.contains("Ferry")
+}
+
+test "an edit just before a signal is saved" {
+  run_as_written()
+  Env.arguments = ["route.json"]
+  Stdin.after(1100ms, rename)
+  Signals.after(1200ms, :term)
+  _ = main()
+  expect first_saved_stop() == "Ferry"
+}
+
+test "a route that can't be saved is reported, and printed at the end" {
+  run_as_written()
+  Env.arguments = ["route.json"]
+  _ = RouteFile.open("route.json")
+  Fs.free_bytes = 0
+  Stdin.after(1s, rename)
+  Stdin.after(3s, "q")
+  expect main() == 1 and first_saved_stop() == "Depot"
+  expect Stdout.out.contains("Not saved") and Stdout.out.contains(`"name": "Ferry"`)
+}
+
+test "a file that isn't a valid route is refused, and left alone" {
+  valid = route_file.to_json(route.sample())
+  (text, complaint) = each(
+    (valid.replace(`"buses": 6`, `"buses": 0`), "service.buses"),
+    (valid.replace("capacity", "capcity"), "capcity"),
+    (valid.replace("Depot", " "), "can't be blank"),
+    (copy `{"stops": []}`, "at least two stops"),
+  )
+
+  Env.arguments = ["route.json"]
+  io.save("route.json", text)
+  expect main() == 1 and Log.lines.any(line => line.contains(complaint))
+  expect io.read_text("route.json") == text
 }

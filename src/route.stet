@@ -2,6 +2,8 @@
 //
 // The loop runs out along a street and back, with stop 0 at one end.
 
+import json { Json }
+
 pub type Name = Text where not it.is_blank(), "can't be blank"
 
 // At most one person turns up at a stop in each second.
@@ -40,6 +42,8 @@ pub const min_stops = 2
 pub type Stops = List<Stop> where it.size >= min_stops, "needs at least two stops"
 
 pub data Route { stops: Stops, service: Service = Service {} }
+
+pub Route is Json { is_saved = true }
 
 // The seconds that it takes to drive from the first stop to this one.
 pub fn Route.position_of(self, stop: Size) -> Int {
