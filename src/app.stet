@@ -17,6 +17,7 @@ pub table Screen | title: Str  | key: Char {
   compare        | "Compare"   | '2'
   people         | "Worse off" | '3'
   route          | "Route"     | '4'
+  chart          | "Chart"     | '5'
 }
 
 pub type Dialog = help | thresholds(selected: Measure) | entry(Entry)

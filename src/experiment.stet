@@ -4,9 +4,16 @@ import ./comparison { Comparison }
 import ./demand
 import ./policy { Policy }
 import ./route { Route }
+import ./trail { Trail }
 import ./world { World }
 
-pub type Experiment { pub readonly yours: World, pub readonly baseline: World, rng: Rng }
+pub type Experiment {
+  pub readonly yours: World,
+  pub readonly baseline: World,
+  pub readonly your_trail: Trail = Trail.new(),
+  pub readonly baseline_trail: Trail = Trail.new(),
+  rng: Rng,
+}
 
 // The same `day` always brings the same people.
 pub fn Experiment.new(route: Route, day: Int) -> Experiment {
@@ -27,6 +34,8 @@ fn Experiment.step(edit self, policy: Policy) {
   newcomers = demand.newcomers(@baseline.route, @now(), edit @rng)
   @yours.step(newcomers, policy)
   @baseline.step(newcomers, Policy.unchanged(@baseline.route))
+  @your_trail.follow(@yours)
+  @baseline_trail.follow(@baseline)
 }
 
 // Runs for this long, or until the day is over.

@@ -2,6 +2,7 @@
 import extra/term_ui as ui
 import extra/tui { Style }
 import ./app { App, Screen, ticks_per_second }
+import ./chart_screen
 import ./compare_screen
 import ./dialogs
 import ./look { hints }
@@ -21,6 +22,7 @@ pub fn show(edit app: App) {
     :compare => compare_screen.show(edit app)
     :people => people_screen.show(edit app)
     :route => route_screen.show(edit app)
+    :chart => chart_screen.show(app)
   }
 
   if app.screen is not :route { policy_keys(edit app) }
