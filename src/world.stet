@@ -10,6 +10,9 @@ import ./trip { Trip }
 pub data Platform {
   // The indexes of the trips that are waiting at a stop, with the next to board first.
   queue: Deque<Size> = Deque(),
+  // How many at the front of the queue are already noted as left behind. Without this, each bus on
+  // an overloaded route would go through the whole queue.
+  noted: Size = 0,
   // Whether the policy took the last bus away. The next one then has to pick up, or a policy could
   // strand people for good.
   was_passed_over: Bool = false,
@@ -145,7 +148,9 @@ fn World.serve(edit self, number: Size) {
 fn World.board_one(edit self, number: Size) -> Bool {
   edit bus = @buses[number]
   if not bus.cabin.has_room() { return false }
-  rider = @platforms[bus.stop].queue.pop_front() else return false
+  edit platform = @platforms[bus.stop]
+  rider = platform.queue.pop_front() else return false
+  if platform.noted > 0 { platform.noted -= 1 }
   bus.cabin.add(rider)
   @trips[rider].board(number, @now)
   bus.busy_until = @now + @route.service.seconds_to_board
@@ -191,5 +196,10 @@ fn World.turn(edit self, number: Size) {
 // Call this when a bus has pulled away from a stop.
 fn World.note_left_behind(edit self, stop: Size) {
   if @buses.any(bus => bus.is_serving(stop)) { return }
-  for rider in @platforms[stop].queue { @trips[rider].was_left_behind = true }
+  edit platform = @platforms[stop]
+  for place in platform.noted..platform.queue.size {
+    @trips[platform.queue[place]].was_left_behind = true
+  }
+
+  platform.noted = platform.queue.size
 }

@@ -145,3 +145,11 @@ test "a bus doesn't turn if the next is too far behind" {
 test "a bus doesn't turn into another bunch" {
   expect run(hexagon(12, 99), [], 999, turning_at(1, 60)) == run(hexagon(12, 99), [], 999)
 }
+
+test "each full bus leaves behind those who have come since the last one" {
+  var world = run(hexagon(2, 1), crowd(2, 0, 1), 100)
+  world.step([Rider { origin: 0, destination: 1, appeared: 100 }], no_changes)
+  expect world.trips.map(trip => trip.was_left_behind) == [false, true, false]
+  world.run_until(400, no_changes)
+  expect world.trips.map(trip => trip.was_left_behind) == [false, true, true]
+}
