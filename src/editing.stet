@@ -37,6 +37,8 @@ pub fn App.submit(edit self, entry: Entry) {
 pub fn App.add_stop(edit self) {
   at = @selected_stop + 1
   var changed = copy @route()
+
+  // allow(slow-guard): the name is only a few bytes long.
   changed.stops.insert(at, new_stop("Stop {changed.stops.size + 1}"))
   @change_route(changed)
   @policy.marks.insert(at, Marks {})

@@ -10,7 +10,11 @@ import ./policy { Policy }
 import ./track { Cell, Track }
 import ./world { World }
 
+// These are in columns. On a long route, only the ends and the selected stop have room for a name.
 const bus_width = 5
+const shortest_name = 4
+const roomy_sign = 12
+const widest_sign = 24
 
 // Buses are announced as a bunch when they're this many times closer than an even spacing.
 const bunch_ratio = 8
@@ -103,8 +107,13 @@ fn draw(edit frame: Frame, world: World, policy: Policy, selected: Size?) {
   }
 
   for stop, marks in policy.marks {
+    if marks.turns {
+      draw_crossing(edit frame, track, track.stop_cell(stop).column)
+    }
+  }
+
+  for stop, marks in policy.marks {
     cell = track.stop_cell(stop)
-    if marks.turns { draw_crossing(edit frame, track, cell) }
     initials = look.initials(marks)
     frame.put(cell.column, cell.row, "●", look.plain)
     frame.put_row(cell.column - initials.size / 2, cell.row, initials)
@@ -116,18 +125,26 @@ fn draw(edit frame: Frame, world: World, policy: Policy, selected: Size?) {
   draw_buses(edit frame, track, world)
 }
 
-fn draw_crossing(edit frame: Frame, track: Track, from: Cell) {
-  arrow = if from.row == track.top_left.row { "↓" } else { "↑" }
+fn draw_crossing(edit frame: Frame, track: Track, column: Int) {
   for row in track.top_left.row + 1..track.bottom_right.row {
-    frame.put(from.column, row, arrow, Style { color: look.color_of(:turn), dim: true })
+    frame.put(column, row, "┊", Style { color: look.color_of(:turn), dim: true })
   }
 }
 
 // Draws a stop's name and its crowd.
 fn draw_sign(edit frame: Frame, track: Track, world: World, stop: Size, is_selected: Bool) {
-  width = track.stop_spacing().clamp(if is_selected { 12 } else { 2 }, 24) - 1
+  cell = track.stop_cell(stop)
+  is_end = track.top_left.row < cell.row < track.bottom_right.row
+  width = (track.stop_spacing() - 1).clamp(
+    if is_selected or is_end { roomy_sign } else { 1 },
+    widest_sign,
+  )
   name = Run {
-    text: tui.truncate(world.route.stops[stop].name, width),
+    text: if width < shortest_name {
+      ""
+    } else {
+      tui.truncate(world.route.stops[stop].name, width)
+    },
     style: Style { reverse: is_selected, bold: is_selected },
   }
 
@@ -136,7 +153,6 @@ fn draw_sign(edit frame: Frame, track: Track, world: World, stop: Size, is_selec
     style: Style { color: :yellow },
   }
 
-  cell = track.stop_cell(stop)
   for line, run in [people, name] {
     size = tui.display_width(run.text)
     (column, row) = if cell.row == track.top_left.row {

@@ -261,3 +261,15 @@ test "no keys or window size can break a screen" (actions: List<Action>) {
     expect desk.app.policy.marks.size == desk.app.route().stops.size
   }
 }
+
+test "on a long route, the ends and the selected stop are still named" {
+  var desk = Desk.new()
+  desk.app =
+    App.new(route.Route { stops: List.filled_by(60, stop => route.new_stop("Street {stop}")) })
+  desk.press(right.repeat(17))
+  screen = desk.screen()
+  expect screen.contains("Street 0")
+    and screen.contains("Street 17")
+    and screen.contains("Street 30")
+  expect not screen.contains("…")
+}
