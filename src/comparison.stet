@@ -49,14 +49,51 @@ pub fn seconds_lost(yours: Trip, baseline: Trip, now: Size) -> Int {
   yours.total_time(now) - baseline.total_time(now)
 }
 
+// The time from turning up until arriving, or until now.
+spec fn elapsed(trip: Trip, now: Int) -> Int {
+  (if trip.place is :arrived { trip.since } else { now }) - trip.rider.appeared
+}
+
+spec fn is_later(yours: Trip, baseline: Trip, now: Int) -> Bool {
+  elapsed(yours, now) > elapsed(baseline, now)
+}
+
+spec fn is_total_from(stop: Int, times: Times, trips: [Trip], now: Size) -> Bool {
+  times.waiting
+      == trips.sum(trip => if trip.rider.origin == stop { trip.waiting_time(now) } else { 0 })
+    and times.riding
+      == trips.sum(trip => if trip.rider.origin == stop { trip.riding_time(now) } else { 0 })
+}
+
 // People count under the stop where they first waited, even if they were put off at another.
 pub data Comparison { by_stop: List<Tally>, overall: Tally }
 
 pub fn compare(yours: [Trip], baseline: [Trip], stop_count: Size, now: Size) -> Comparison {
-  require yours.size == baseline.size
+  proved require yours.map(trip => trip.rider) == baseline.map(trip => trip.rider)
+
+  // Everyone is counted once, and so is everyone whose trip is longer.
+  claim result.overall.riders == yours.size
+  claim result.overall.worse.riders
+    == range_list(0, yours.size).count(index => is_later(yours[index], baseline[index], now))
+  claim result.by_stop.sum(tally => tally.worse.riders) == result.overall.worse.riders
+  claim every stop, tally in result.by_stop {
+    tally.riders == yours.count(trip => trip.rider.origin == stop)
+  }
+
+  // A stop's times are those of the people who began there, in each copy.
+  claim every stop, tally in result.by_stop {
+    is_total_from(stop, tally.yours, yours, now)
+      and is_total_from(stop, tally.baseline, baseline, now)
+  }
 
   var by_stop = List.filled(stop_count, Tally {}), overall = Tally {}
   for index, trip in yours {
+    invariant every stop, tally in by_stop { is_total_from(stop, tally.yours, yours[..index], now) }
+    invariant every stop, tally in by_stop {
+      is_total_from(stop, tally.baseline, baseline[..index], now)
+    }
+
+    prove baseline[index].rider == trip.rider
     by_stop[trip.rider.origin].add(trip, baseline[index], now)
     overall.add(trip, baseline[index], now)
   }
@@ -67,6 +104,11 @@ pub fn compare(yours: [Trip], baseline: [Trip], stop_count: Size, now: Size) -> 
 // The indexes of everyone from a stop who is worse off, beginning with the worst.
 pub fn worse_off(yours: [Trip], baseline: [Trip], stop: Size, now: Size) -> List<Size> {
   require yours.size == baseline.size
+
+  claim every index in 0..yours.size {
+    result.has(index)
+      == (yours[index].rider.origin == stop and is_later(yours[index], baseline[index], now))
+  }
 
   var found = List<Size>()
   for index, trip in yours {

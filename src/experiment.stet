@@ -14,6 +14,9 @@ pub type Experiment {
   pub readonly baseline_trail: Trail = Trail.new(),
   rng: Rng,
 }
+  // Both copies show the same time, and have had exactly the same passengers at the same times.
+  claim @yours.now == @baseline.now
+  claim @yours.riders() == @baseline.riders()
 
 // The same `day` always brings the same people.
 pub fn Experiment.new(route: Route, day: Int) -> Experiment {

@@ -10,6 +10,13 @@ pub data Gaps { ahead: Int, behind: Int }
 // Returns how far it is forward from one bus to another, which is a whole lap if that's just
 // behind.
 fn distance(spots: [Spot], from: Size, to: Size, length: Int) -> Int {
+  // Driving that far from the one reaches the other, in at most a lap.
+  claim spots[from].position + result == spots[to].position
+    or spots[from].position + result == spots[to].position + length
+  claim if 0 <= spots[from].position < length and 0 <= spots[to].position < length {
+    0 <= result <= length
+  }
+
   difference = spots[to].position - spots[from].position
   is_in_front = (spots[to].reaches_stop_at, to) < (spots[from].reaches_stop_at, from)
   if difference > 0 or (difference == 0 and is_in_front) { difference } else { difference + length }

@@ -89,8 +89,14 @@ fn World.gaps_if_turned(self, number: Size) -> Gaps {
   gaps.around(spots, number, @length)
 }
 
+pub spec fn World.riders(self) -> [Rider] { @trips.map(trip => trip.rider) }
+
 // Runs one second, in which these people turn up.
 pub fn World.step(edit self, newcomers: [Rider], policy: Policy) {
+  // Whatever the policy does, no trip is dropped, made up or given to someone else.
+  claim @riders() == (old self).riders() + newcomers
+  claim @now == old @now + 1
+
   for rider in newcomers {
     @platforms[rider.origin].queue.push_back(@trips.size)
     @trips.push(Trip.new(rider))
@@ -159,6 +165,11 @@ fn World.board_one(edit self, number: Size) -> Bool {
 
 // The gaps are measured again each second, so a hold ends as soon as they're even.
 fn World.hold_or_leave(edit self, number: Size, ready_since: Size, policy: Policy) {
+  claim (@buses[number].activity is :holding(_))
+    == (policy.marks[old @buses[number].stop].holds
+      and (old self).gaps_around(number).ahead < (old self).gaps_around(number).behind
+      and @now - ready_since < policy.max_hold)
+
   if not policy.should_hold(@buses[number].stop, @gaps_around(number), @now - ready_since) {
     return @drive_on(number, :driving)
   }
