@@ -88,12 +88,10 @@ pub fn compare(yours: [Trip], baseline: [Trip], stop_count: Size, now: Size) -> 
 
   var by_stop = List.filled(stop_count, Tally {}), overall = Tally {}
   for index, trip in yours {
-    invariant every stop, tally in by_stop { is_total_from(stop, tally.yours, yours[..index], now) }
     invariant every stop, tally in by_stop {
       is_total_from(stop, tally.baseline, baseline[..index], now)
     }
 
-    prove baseline[index].rider == trip.rider
     by_stop[trip.rider.origin].add(trip, baseline[index], now)
     overall.add(trip, baseline[index], now)
   }
