@@ -93,19 +93,17 @@ fn count_one_second(world: World, edit watches: List<Stopwatch>) {
   }
 }
 
-test "under any policy, everyone arrives, with the times that a stopwatch gives" (
-  town: Town,
-  day: u8,
-) {
-  policy = town.policy()
-  var experiment = Experiment.new(town.route(), day), watches = List<Stopwatch>()
+// Runs a day to its end, switching to the next policy every ten minutes, and checks it throughout.
+fn audited_day(route: Route, policies: [Policy], day: Int) -> Experiment {
+  var experiment = Experiment.new(route, day), watches = List<Stopwatch>()
   while not experiment.is_over() {
     expect experiment.now() < week
+    policy = policies[experiment.now() / 600 % policies.size]
     experiment.advance(1, policy)
     count_one_second(experiment.yours, edit watches)
     for bus in experiment.yours.buses {
-      expect bus.cabin.riders.size <= town.capacity
-      if bus.activity is :holding(_) { expect policy.marks[bus.stop].holds }
+      expect bus.cabin.riders.size <= route.service.capacity
+      if bus.activity is :holding(_) { expect policies.any(used => used.marks[bus.stop].holds) }
     }
   }
 
@@ -117,4 +115,21 @@ test "under any policy, everyone arrives, with the times that a stopwatch gives"
     waiting: trip.waiting_time(now),
     riding: trip.riding_time(now),
   })
+
+  experiment
+}
+
+test "under any policy, everyone arrives, with the times that a stopwatch gives" (
+  town: Town,
+  day: u8,
+) {
+  _ = audited_day(town.route(), [town.policy()], day)
+}
+
+test "that holds too if the policy changes while buses are held, skipping and turning" {
+  everything = everywhere(Marks { holds: true, skips: true, turns: true })
+  harsh = Policy { ..everywhere(Marks { skips: true, turns: true }), crowded_at: 5 }
+  experiment = audited_day(sample(), [harsh, Policy.unchanged(sample()), everything], each(1..=3))
+  overall = experiment.compare().overall
+  expect overall.left_behind > 100 and overall.put_off > 100
 }

@@ -2,6 +2,7 @@
 //
 // Keep this to starting, a key or two and quitting. Test whole screens with a ui.Session.
 import exec
+import io
 import net
 import settings
 import tasks
@@ -15,7 +16,15 @@ fn wait_for(terminal: net.Conn, edit screen: tui.Pane, text: Str) {
   }
 }
 
+// A whole day of the most buses and the most demand, which the buses can't begin to carry.
+fn overloaded_route() -> Text {
+  stop = `{"name": "Corner", "riders_per_hour": 3600, "draw": 1, "seconds_to_next": 1}`
+  stops = List.filled(12, stop).join(",")
+  `{"service": {"buses": 99, "capacity": 1, "hours": 24}, "stops": [` + stops + "]}"
+}
+
 fn main() {
+  io.save("route.json", overloaded_route())
   program = settings.program("PROGRAM") else panic("PROGRAM isn't set")
   options = exec.Start {
     input: :terminal,
@@ -25,12 +34,13 @@ fn main() {
     input_permit: exec.any_input(),
   }
 
-  :started(child) = exec.start(program, options) else panic("it didn't start")
+  :started(child) = exec.start("{program} route.json", options) else panic("it didn't start")
   terminal = Exec.stream(child, :input) else panic("it has no terminal")
   var screen = tui.Pane.new(80, 24, 0)
   wait_for(terminal, edit screen, "Left alone")
-  terminal.add("+++".bytes)
-  wait_for(terminal, edit screen, "all arrived")
+  terminal.add("HST+++2".bytes)
+  wait_for(terminal, edit screen, "Day 1  1h")
+  wait_for(terminal, edit screen, "worse off, by")
   terminal.add("q".bytes)
 
   // Read to the end, since it can't end while the terminal's buffer is full.
