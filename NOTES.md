@@ -1,7 +1,8 @@
 # Notes
 
 ## Open questions
-- **What does turning early mean on a loop?** The loop is taken to run out along a street and back, with its first stop at one end. A bus turns by crossing to the stop that faces it.
+- **What does turning early mean on a loop?** The loop is taken to run out along a street and back, with its first stop at one end. A bus turns by crossing to the stop that faces it: the second faces the last, and so on. Everyone is put off, even those whose stop it will still reach.
+- **Should the policy be saved too?** Only the route is, and only if a file is named.
 - **How is a gap measured?** In seconds of driving between where two buses are right now. Time that they'll spend at stops isn't guessed at.
 - **Who counts as worse off?** Anyone whose whole trip is longer with the policy than without, even by a second. People count under the stop where they first waited.
 
@@ -13,3 +14,20 @@
 5. Nobody vanishes or is stranded for good, whatever policy I set.
 6. No bus carries more people than it has room for.
 7. The comparison counts everyone once, and never hides someone whom I made worse off.
+
+## Other rules
+- People turn up at random at a steady rate, and a given day on a given route always brings the same ones. Driving times never vary.
+- A day starts with empty stops and empty, evenly spaced buses. After its last hour nobody else turns up, and it ends when both copies have delivered everyone.
+- People get off first, and then board one at a time in the order that they joined the queue. Someone who is put off joins the back.
+- Buses may overtake, and several may load at one stop together. Of two in one place, the first to arrive is ahead.
+- Time aboard counts as riding, even at a stop or in a hold. A trip that isn't over counts with its time so far.
+- People may board a held bus. At the hold's limit, it finishes boarding before it leaves.
+- Crowding is judged after the drop-offs.
+- A bus doesn't turn if it would rejoin within the turning gap of another bus. While it crosses, it counts as being that many seconds short of the stop where it rejoins.
+- At a stop with several measures, turning comes before skipping, and a bus that does either isn't held there.
+- After a bus skips or turns at a stop, the next one there does neither.
+- Someone is "left behind" if a full, skipping or turning bus pulls away while they wait, and no other is at the stop.
+- A change of policy takes effect at once, though a turn that has begun is finished. The screen says when the results mix two policies.
+- An edit to the route restarts the day, and is saved within half a second. The clock stands still on the route's screen. A turning point that an edit leaves at the end of the line is dropped.
+- A route has two stops or more, up to 3,600 people an hour at each, draws of 1 to 999, up to 99 buses for up to 999 people each, times of 1 to 3,600 seconds and a day of up to 24 hours.
+- The speed that's shown is the one asked for. A day with millions of trips runs slower.
