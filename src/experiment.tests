@@ -1,3 +1,4 @@
+import ./look
 import ./policy { Marks, Percent }
 import ./route { Service, Stop, sample }
 
@@ -39,6 +40,43 @@ test "left alone, three buses come at once, and holding prevents it" {
   }
 
   expect has_bunched and experiment.yours.total_wait() < experiment.baseline.total_wait()
+}
+
+// When a bus began to cross the street, and its gap behind on the other side at that moment.
+data Crossing { bus: Size, time: Size, behind: Int? }
+
+fn crossings_at_library(day: Int) -> List<Crossing> {
+  var policy = Policy.unchanged(sample())
+  policy.toggle(:turn, 4)
+  var experiment = Experiment.new(sample(), day), crossings = List<Crossing>()
+  while not experiment.is_over() {
+    time = experiment.now()
+    spots = experiment.yours.spots()
+    experiment.advance(1, policy)
+    world = experiment.yours
+    for number, bus in world.buses {
+      if bus.activity is :turning
+          and bus.reaches_stop_at == time + world.route.service.seconds_to_turn {
+        start = world.position_of(bus) - 1  // It has driven for a second since.
+        behind = spots.map(spot => (start - spot.position).floor_mod(world.length)).min()
+        crossings.push(Crossing { bus: number, time, behind })
+      }
+    }
+  }
+
+  crossings
+}
+
+fn Crossing.label(self) -> Text { "{"ABCDEF".char_list()[@bus]} {look.clock(@time)}" }
+
+test "of the bunch that reaches Library at 1h59, only A turns" {
+  expect crossings_at_library(1).map(crossing => crossing.label()).join(", ")
+    == "F 0h36, C 0h41, F 0h54, B 1h17, E 1h34, A 1h59, C 2h20, F 2h43, E 3h06, C 3h25"
+}
+
+test "a turn is finished even if a bus across the street has come close in the meantime" {
+  crossing = crossings_at_library(3).first_where(each => each.label() == "D 1h05")
+  expect crossing?.behind == 45
 }
 
 // Small, crowded routes, on which buses often tie and fill up.

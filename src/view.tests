@@ -157,6 +157,45 @@ test "the comparison shows the times of the people who began at each stop" {
   ]
 }
 
+// Presses these keys, runs the day, and reads the comparison's Everyone row and its last line:
+// riders | wait alone, yours | ride alone, yours | better, worse, by | left behind, put off.
+fn figures_after(keys: Str) -> Text {
+  var desk = Desk.new()
+  desk.press(keys)
+  desk.finish_day()
+  desk.press("2")
+  expect desk.screen().contains("all arrived")
+  row = desk.row("Everyone")
+  last = desk.row("With your policy")
+  "{row[1]} | {row[2]} {row[3]} | {row[5]} {row[6]} | {row[8..].join(" ")} | {last[3]} {last[7]}"
+}
+
+const turn_at_library = "{right.repeat(4)}t"
+
+test "the figures for a turn at Library, on three days" {
+  expect figures_after(turn_at_library)
+    == "3906 | 7:25 5:54 | 11:19 11:43 | 1890 1382 8:13 | 853 321"
+  expect figures_after("{turn_at_library}n")
+    == "3900 | 8:11 5:51 | 11:11 11:36 | 2014 1291 6:48 | 834 328"
+  expect figures_after("{turn_at_library}nn")
+    == "3795 | 7:48 6:43 | 11:19 11:39 | 2331 940 7:14 | 1061 207"
+}
+
+test "the figures for turns at Market and Library, with a turning gap of 1:30" {
+  expect figures_after("{turn_at_library}{left}tw{down}{down}{right.repeat(3)}w")
+    == "3906 | 7:25 5:17 | 11:19 11:50 | 2248 1032 7:35 | 1176 373"
+}
+
+test "the figures for turning everywhere, and holding at Station" {
+  expect figures_after("T{right}{right}h")
+    == "3906 | 7:25 3:08 | 11:19 12:24 | 2266 1314 2:52 | 510 524"
+}
+
+test "the figures for days without a turn" {
+  expect figures_after("H") == "3906 | 7:25 1:50 | 11:19 12:28 | 2592 1283 2:13 | 14 0"
+  expect figures_after("S") == "3906 | 7:25 8:03 | 11:19 11:17 | 1364 2260 2:16 | 1317 0"
+}
+
 test "everyone whom the comparison calls worse off is listed, with what happened to them" {
   var desk = Desk.new()
   desk.press("3")
