@@ -29,6 +29,14 @@ pub type World {
   pub readonly stop_positions: List<Int>,
   pub readonly length: Int,
 }
+  // Two buses are never putting people off to turn at the same stop at once.
+  claim every number, bus in @buses {
+    every other in 0..number {
+      if bus.activity is :emptying and @buses[other].activity is :emptying {
+        bus.stop != @buses[other].stop
+      }
+    }
+  }
 
 // The day begins with nobody waiting, and the buses empty and evenly spaced.
 pub fn World.new(route: Route) -> World {
@@ -109,8 +117,57 @@ pub fn World.step(edit self, newcomers: [Rider], policy: Policy) {
   @now += 1
 }
 
+spec fn has_begun_turn(bus: Bus) -> Bool { bus.activity is :emptying | :turning }
+
+spec fn World.position_across(self, stop: Size) -> Int {
+  (@stop_positions[@route.stop_facing(stop)] - @route.service.seconds_to_turn).floor_mod(@length)
+}
+
+// Where a bus counts as being, when another decides whether to turn.
+spec fn World.counted_position(self, bus: Bus) -> Int {
+  if bus.activity is :emptying { @position_across(bus.stop) } else { @position_of(bus) }
+}
+
+spec fn World.counted_arrival(self, bus: Bus) -> Int {
+  if bus.activity is :emptying {
+    @now + @route.service.seconds_to_turn
+  } else {
+    bus.reaches_stop_at
+  }
+}
+
+spec fn World.driving_time(self, from: Int, to: Int) -> Int {
+  if from <= to { to - from } else { to - from + @length }
+}
+
+// Of two buses in one place, the one that came later is behind.
+spec fn World.has_bus_behind(self, number: Size, gap: Int) -> Bool {
+  here = @counted_position(@buses[number])
+  any other, bus in @buses {
+    behind = @driving_time(@counted_position(bus), here)
+    came_later = (@counted_arrival(bus), other) > (@counted_arrival(@buses[number]), number)
+    if behind == 0 { came_later } else { behind <= gap }
+  }
+}
+
+spec fn World.is_clear_across(self, number: Size, gap: Int) -> Bool {
+  across = @position_across(@buses[number].stop)
+  every other, bus in @buses {
+    position = @counted_position(bus)
+    other == number or min(@driving_time(across, position), @driving_time(position, across)) > gap
+  }
+}
+
 // Has a bus that's free start on its next job, or go on to its next activity.
 fn World.act(edit self, number: Size, policy: Policy) {
+  // A bus starts a turn only if another is within the turning gap behind it, and none is within
+  // that gap across the street, counting every bus that has begun a turn as over there.
+  claim if has_begun_turn(@buses[number]) and not has_begun_turn(old @buses[number]) {
+    policy.marks[old @buses[number].stop].turns
+      and (old self).has_bus_behind(number, policy.turn_gap)
+      and (old self).is_clear_across(number, policy.turn_gap)
+  }
+
   match @buses[number].activity {
     :driving | :skipping => @buses[number].activity = :unloading
     :unloading => if not @deliver_one(number) { @serve_or_pass_over(number, policy) }
@@ -181,6 +238,8 @@ fn World.hold_or_leave(edit self, number: Size, ready_since: Size, policy: Polic
 }
 
 fn World.drive_on(edit self, number: Size, activity: Activity) {
+  proved require activity is :driving | :skipping
+
   stop = @buses[number].stop
   arrival = @now + @route.stops[stop].seconds_to_next
   @buses[number].head_for(@route.stop_after(stop), arrival, activity)

@@ -146,6 +146,35 @@ test "a bus doesn't turn into another bunch" {
   expect run(hexagon(12, 99), [], 999, turning_at(1, 60)) == run(hexagon(12, 99), [], 999)
 }
 
+// Stops 1 and 2 are 20 seconds apart, while stops 5 and 4, which face them, are 100 apart. Bus 0
+// has just finished its drop-offs at `stop`. Returns what it does next, given what bus 1 is doing.
+fn decision(policy: Policy, stop: Size, other_stop: Size, other_activity: Activity) -> Activity {
+  var lopsided = hexagon(2, 10)
+  lopsided.stops[1].seconds_to_next = 20
+  bus = Bus { cabin: Cabin.new(10), activity: :unloading, stop, reaches_stop_at: 0, busy_until: 0 }
+  other = Bus { ..bus, activity: other_activity, stop: other_stop, busy_until: 1 }
+  var world = World { ..World.new(lopsided), buses: [bus, other] }
+  world.step([], policy)
+  world.buses[0].activity
+}
+
+test "a bus that's putting people off to turn away isn't the one close behind" {
+  other_stop = each(1, 2)
+  expect decision(turning_at(2, 30), 2, other_stop, :loading) == :turning
+  expect decision(turning_at(2, 30), 2, other_stop, :emptying) == :driving
+}
+
+test "a bus that's putting people off at the facing stop is the turning time behind" {
+  expect decision(turning_at(2, 45), 2, 4, :emptying) == :turning
+  expect decision(turning_at(2, 44), 2, 4, :emptying) == :driving
+  expect decision(turning_at(2, 45), 2, 4, :loading) == :driving
+}
+
+test "for holding, a bus that's putting people off is where it really is" {
+  expect decision(holding_at(0, 90), 0, 1, :emptying) == :holding(0)
+  expect decision(holding_at(3, 90), 3, 2, :emptying) == :driving
+}
+
 test "each full bus leaves behind those who have come since the last one" {
   var world = run(hexagon(2, 1), crowd(2, 0, 1), 100)
   world.step([Rider { origin: 0, destination: 1, appeared: 100 }], no_changes)
