@@ -14,6 +14,8 @@
 5. Nobody vanishes or is stranded for good, whatever policy I set.
 6. No bus carries more people than it has room for.
 7. The comparison counts everyone once, and never hides someone whom I made worse off.
+8. A bus starts a turn only if another is within the turning gap behind it, and none is within that gap across the street, counting every bus that has begun a turn as over there.
+9. Two buses are never putting people off to turn at the same stop at once.
 
 ## Other rules
 - People turn up at random at a steady rate, and a given day on a given route always brings the same ones. Driving times never vary.
@@ -23,7 +25,9 @@
 - Time aboard counts as riding, even at a stop or in a hold. A trip that isn't over counts with its time so far.
 - People may board a held bus. At the hold's limit, it finishes boarding before it leaves.
 - Crowding is judged after the drop-offs.
-- A bus doesn't turn if it would rejoin within the turning gap of another bus. While it crosses, it counts as being that many seconds short of the stop where it rejoins.
+- A bus that's crossing counts as being short of the stop where it rejoins, by the seconds that it has left to cross.
+- A turn is decided once, after the drop-offs. In that decision, any other bus that's putting people off counts as if it began crossing at that moment, in the gaps on both sides of the street. Holding goes by where the buses really are.
+- A turn that has begun is finished, however close other buses have come since.
 - At a stop with several measures, turning comes before skipping, and a bus that does either isn't held there.
 - After a bus skips or turns at a stop, the next one there does neither.
 - Someone is "left behind" if a full, skipping or turning bus pulls away while they wait, and no other is at the stop.

@@ -32,11 +32,13 @@ For a first try, press `H` to hold at every stop, `r` to start the day again and
 | `←` `→` | Select a stop |
 | `h` | Hold a bus here while its gap ahead is shorter than its gap behind |
 | `s` | Let a crowded bus drop off here without picking up |
-| `t` | Put everyone off here and cross the street, if another bus is close behind |
+| `t` | Put everyone off here and cross the street, if another bus is close behind and none is close over there |
 | `H` `S` `T` | The same at every stop. Press any of these six again to clear it |
 | `w` | Set how long a hold, how crowded and how close behind |
 | `r` `n` | Replay the day with the same people, or start the next with new ones |
 | Space `+` `-` `?` `q` | Pause, faster, slower, help, quit |
+
+The turning gap is only checked when a bus decides to turn. Other buses keep moving while it puts people off and crosses, and a turn that has begun is always finished, so it can rejoin closer to one of them than the turning gap. On day 3 of the sample route, with a turn at Library and a gap of 1:00, D begins crossing at 1h05 with a bus 45 seconds behind it on the other side.
 
 You can also write a route's file yourself. `draw` is a stop's popularity as a destination, and anything in `service` may be left out.
 
@@ -54,12 +56,15 @@ You can also write a route's file yourself. `draw` is a stop's popularity as a d
 - Both copies always show the same time, and have had the same passengers at the same times.
 - A person's waiting and riding add up to every second since they turned up. Getting off stops their clock only at their own stop, and anywhere else they're waiting again.
 - A bus that's ready to leave is held exactly when it's at a holding point, the nearest bus ahead is closer than the nearest behind, and its hold is under the limit. Working out where the buses are, and when a hold began, is only tested.
+- A bus starts a turn only at a turning point, with another bus within the turning gap behind it and none within that gap across the street. Any bus that's putting people off counts as if it began crossing at that moment. Working out where the buses and stops really are, and which stop faces which, is only tested.
+- Two buses are never putting people off to turn at the same stop at once.
 - No bus has more people on it than its capacity.
 - The comparison counts everyone once, and each stop's total times are those of the people who began there. The overall count of those worse off, and each stop's list of them, have exactly the people whose trips are longer.
 
 ## What's only tested
 - Everyone gets to their stop under any policy, with the waiting and riding times that a second-by-second count gives.
 - With no changes the copies stay identical, and a policy never affects the second copy.
-- When buses skip and turn, how many people turn up, the averages, the screens, and editing and saving a route.
+- A bus does turn when the rule allows it, and finishes a turn that it has begun.
+- When buses skip, how many people turn up, the averages, the screens, and editing and saving a route.
 
 Numbers that are typed or read from a file are checked against their ranges as they come in. Indexes and sums are checked at run time.

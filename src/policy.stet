@@ -102,7 +102,7 @@ pub fn Policy.should_turn(
     @marks[stop].turns and here.behind <= @turn_gap and not was_passed_over
   }
 
-  // It's never sent to where it would be nearer to another bus than it is now.
+  // By these gaps, it's never sent to where it would be nearer to another bus than it is now.
   claim if result {
     min(across.ahead, across.behind) > min(here.ahead, here.behind)
   }

@@ -72,9 +72,11 @@ pub fn World.position_of(self, bus: Bus) -> Int {
   (@stop_positions[bus.stop] - bus.seconds_from_stop(@now)).floor_mod(@length)
 }
 
-pub fn World.spots(self) -> List<Spot> {
-  @buses.map(bus => Spot { position: @position_of(bus), reaches_stop_at: bus.reaches_stop_at })
+fn World.spot_of(self, bus: Bus) -> Spot {
+  Spot { position: @position_of(bus), reaches_stop_at: bus.reaches_stop_at }
 }
+
+pub fn World.spots(self) -> List<Spot> { @buses.map(bus => @spot_of(bus)) }
 
 pub fn World.gaps_around(self, number: Size) -> Gaps { gaps.around(@spots(), number, @length) }
 
@@ -84,17 +86,15 @@ pub fn World.riding_count(self) -> Int { @buses.sum(bus => Int(bus.cabin.riders.
 
 pub fn World.is_empty(self) -> Bool { @waiting_count() == 0 and @riding_count() == 0 }
 
-// A bus that's turning counts as being that much driving short of the stop where it will rejoin.
-fn World.gaps_if_turned(self, number: Size) -> Gaps {
-  facing = @route.stop_facing(@buses[number].stop)
+// Where a bus would be if it began crossing now: the turning time short of the stop where it will
+// rejoin.
+fn World.crossing_spot(self, bus: Bus) -> Spot {
+  facing = @route.stop_facing(bus.stop)
   seconds = @route.service.seconds_to_turn
-  var spots = @spots()
-  spots[number] = Spot {
+  Spot {
     position: (@stop_positions[facing] - seconds).floor_mod(@length),
     reaches_stop_at: @now + seconds,
   }
-
-  gaps.around(spots, number, @length)
 }
 
 pub spec fn World.riders(self) -> [Rider] { @trips.map(trip => trip.rider) }
@@ -191,15 +191,34 @@ fn World.deliver_one(edit self, number: Size) -> Bool {
 
 fn World.serve_or_pass_over(edit self, number: Size, policy: Policy) {
   Bus { stop, cabin, .. } = @buses[number]
+  turns = @should_turn(number, policy)
   was_passed_over = @platforms[stop].was_passed_over
   @platforms[stop].was_passed_over = true
-  if policy.should_turn(stop, @gaps_around(number), @gaps_if_turned(number), was_passed_over) {
+  if turns {
     @buses[number].activity = :emptying
   } else if policy.should_skip(stop, cabin.riders.size, cabin.capacity, was_passed_over) {
     @drive_on(number, :skipping)
   } else {
     @serve(number)
   }
+}
+
+// A bus that's putting people off is sure to cross, so it counts as crossing already, in the gaps
+// on both sides of the street. That's only for this decision: holding goes by the real gaps.
+fn World.should_turn(self, number: Size, policy: Policy) -> Bool {
+  claim result
+    == (policy.marks[@buses[number].stop].turns
+      and not @platforms[@buses[number].stop].was_passed_over
+      and @has_bus_behind(number, policy.turn_gap)
+      and @is_clear_across(number, policy.turn_gap))
+
+  stop = @buses[number].stop
+  var spots =
+    @buses.map(bus => if bus.activity is :emptying { @crossing_spot(bus) } else { @spot_of(bus) })
+  here = gaps.around(spots, number, @length)
+  spots[number] = @crossing_spot(@buses[number])
+  across = gaps.around(spots, number, @length)
+  policy.should_turn(stop, here, across, @platforms[stop].was_passed_over)
 }
 
 fn World.serve(edit self, number: Size) {
