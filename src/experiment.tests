@@ -91,6 +91,8 @@ data Town {
   buses: Few,
   capacity: Few,
   board: Few,
+  alight: Brief,
+  turn: Brief,
   max_hold: Brief,
   crowded_at: Percent,
   turn_gap: Brief,
@@ -104,7 +106,14 @@ fn Town.route(self) -> Route {
       draw: 1,
       seconds_to_next: plan.drive,
     }),
-    service: Service { buses: @buses, capacity: @capacity, seconds_to_board: @board, hours: 1 },
+    service: Service {
+      buses: @buses,
+      capacity: @capacity,
+      seconds_to_board: @board,
+      seconds_to_alight: @alight,
+      seconds_to_turn: @turn,
+      hours: 1,
+    },
   }
 }
 
