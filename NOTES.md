@@ -1,10 +1,7 @@
 # Notes
 
 ## Open questions
-- **What does turning early mean on a loop?** The loop is taken to run out along a street and back, with its first stop at one end. A bus turns by crossing to the stop that faces it: the second faces the last, and so on. Everyone is put off, even those whose stop it will still reach.
-- **Should the policy be saved too?** Only the route is, and only if a file is named.
-- **How is a gap measured?** In seconds of driving between where two buses are right now. Time that they'll spend at stops isn't guessed at.
-- **Who counts as worse off?** Anyone whose whole trip is longer with the policy than without, even by a second. People count under the stop where they first waited.
+- **Can a bus that's about to cross to this side be the one that's close behind?** It's taken that it can. One that's putting people off at the facing stop counts as the turning time behind this stop, just as it will once it's crossing. "It can't be the bus that's close behind" is read as being about the side that it's leaving. The ticket's seven cases come out the same either way.
 
 ## Rules that must always hold
 1. Both copies get exactly the same passengers at the same times.
@@ -18,6 +15,13 @@
 9. Two buses are never putting people off to turn at the same stop at once.
 
 ## Other rules
+The owner has settled these four:
+- The loop runs out along a street and back, with its first stop at one end. A bus turns by crossing to the stop that faces it: the second faces the last, and so on. Everyone is put off, even those whose stop it will still reach.
+- Only the route is saved, and only if a file is named. The policy isn't.
+- A gap is the seconds of driving between two buses. Time that they'll spend at stops isn't guessed at.
+- Anyone whose whole trip is longer with the policy than without is worse off, even by a second. People count under the stop where they first waited.
+
+And the rest:
 - People turn up at random at a steady rate, and a given day on a given route always brings the same ones. Driving times never vary.
 - A day starts with empty stops and empty, evenly spaced buses. After its last hour nobody else turns up, and it ends when both copies have delivered everyone.
 - People get off first, and then board one at a time in the order that they joined the queue. Someone who is put off joins the back.
