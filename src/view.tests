@@ -1,4 +1,5 @@
 import ./route { Stop, sample }
+import ./trip { Trip }
 
 // A planner at a terminal of 80 by 24.
 type Desk { app: App, session: ui.Session }
@@ -207,6 +208,129 @@ test "everyone whom the comparison calls worse off is listed, with what happened
   screen = desk.screen()
   expect screen.contains("{worse} people from Market worse off")
   expect screen.contains("left behind") and screen.contains("put off") and screen.contains("held ")
+}
+
+// One person's trip in each copy.
+data Person { yours: Trip, alone: Trip, now: Size }
+
+fn Desk.people(self) -> List<Person> {
+  experiment = @app.experiment
+  List.filled_by(experiment.yours.trips.size, index => Person {
+    yours: experiment.yours.trips[index],
+    alone: experiment.baseline.trips[index],
+    now: experiment.now(),
+  })
+}
+
+// How much later they arrive with the policy. This doesn't ask the comparison.
+fn Person.delay(self) -> Int {
+  ends = [@yours, @alone].map(trip => if trip.place is :arrived { trip.since } else { @now })
+  ends[0] - ends[1]
+}
+
+// Holds at Depot, skips at Market and turns at Library, until 1h40 or the end of the day.
+fn desk_with_every_measure(is_finished: Bool) -> Desk {
+  var desk = Desk.new()
+  desk.press("h{right.repeat(3)}s{right}t{left.repeat(4)}+++")
+  if is_finished { desk.finish_day() } else { desk.watch(20) }
+  desk
+}
+
+fn gains(people: [Person]) -> List<Int> {
+  people.map(person => -person.delay()).filter(seconds => seconds > 0)
+}
+
+fn losses(people: [Person]) -> List<Int> {
+  people.map(person => person.delay()).filter(seconds => seconds > 0)
+}
+
+// The average without the policy, the average with it, and the change.
+fn averages(people: [Person], time_of: fn(Trip, Size) -> Int) -> List<Text> {
+  alone = mean(people.map(person => time_of(person.alone, person.now)))
+  yours = mean(people.map(person => time_of(person.yours, person.now)))
+  [look.span(alone), look.span(yours), look.change(yours - alone)]
+}
+
+test "every figure for a stop, and for everyone, follows from those people's trips" {
+  var desk = desk_with_every_measure(each(false, true))
+  everyone = desk.people()
+  var groups = Map<Text, List<Person>>()
+  for stop, details in sample().stops {
+    groups[details.name] = everyone.filter(person => person.yours.rider.origin == stop)
+  }
+
+  groups["Everyone"] = everyone
+  for name, people in groups {
+    waits = averages(people, (trip, now) => trip.waiting_time(now))
+    rides = averages(people, (trip, now) => trip.riding_time(now))
+    sides = "{gains(people).size} {losses(people).size} {look.span(mean(losses(people)))}"
+    desk.press("2")
+    expect desk.row(name).last_items(10).join(" ")
+      == "{people.size} {waits.join(" ")} {rides.join(" ")} {sides}"
+    desk.press("1")
+    expect desk.screen().contains("{name} wait {waits[2]} ride {rides[2]}")
+    desk.press(right)
+  }
+}
+
+test "the comparison's sentences and its bar give each side its own figures" {
+  var desk = desk_with_every_measure(each(false, true))
+  desk.press("2")
+  people = desk.people()
+  bar = desk.row("█")[0]
+  (word, changes, small, large) =
+    each(("better", gains(people), "▒", "█"), ("worse", losses(people), "░", "▓"))
+  large_count = changes.count(seconds => seconds >= 5 * 60)
+  average = look.span(mean(changes))
+  expect desk.screen()
+    .lines()
+    .has(
+      "{changes.size} {word} off, by {average} on average, and {large_count} of them by 5 minutes or more."
+    )
+
+  // Each band is less than a cell from its share of the 80.
+  for (glyph, count) in [(large, large_count), (small, changes.size - large_count)] {
+    expect (bar.count(glyph) * people.size - 80 * count).abs() < people.size
+  }
+}
+
+// The words of their row in the list of those who are worse off.
+fn Person.listing(self) -> Text {
+  events: [(Bool, Text); 5] = [
+    (@yours.place is :waiting_at(_), "still waiting"),
+    (@yours.place is :on_bus(_), "still riding"),
+    (@yours.was_left_behind, "left behind"),
+    (@yours.was_put_off, "put off"),
+    (@yours.seconds_held > 0, "held {look.span(@yours.seconds_held)}"),
+  ]
+
+  story = events.filter(event => event.0).map(event => event.1).join(", ")
+  cells: List<Text> = [
+    look.clock(@yours.rider.appeared),
+    sample().stops[@yours.rider.destination].name,
+    look.change(@yours.waiting_time(@now) - @alone.waiting_time(@now)),
+    look.change(@yours.riding_time(@now) - @alone.riding_time(@now)),
+    "+{look.span(@delay())}",
+    if story.is_empty() { "the buses ran differently" } else { story },
+  ]
+
+  cells.join(" ")
+}
+
+test "each stop's list has a true row for everyone who is worse off, with the worst first" {
+  var desk = desk_with_every_measure(each(false, true))
+  losers = desk.people().filter(person => person.delay() > 0).sorted_by(person => -person.delay())
+  desk.press("3")
+  desk.session.resize((100, 260))  // Every list fits in this without scrolling.
+  for stop, details in sample().stops {
+    expected = losers.filter(person => person.yours.rider.origin == stop)
+    screen = desk.screen()
+    lines = screen.lines().filter(line => not line.is_blank())
+    expect lines[1] == "{expected.size} people from {details.name} worse off"
+    expect lines[3..lines.size - 2].map(line => line.words().list().join(" "))
+      == expected.map(person => person.listing())
+    desk.press(right)
+  }
 }
 
 test "w adjusts the thresholds, which stay in range" {
