@@ -137,6 +137,15 @@ test "a bus turns when another is close behind, and those put off wait for that 
   expect world.trips.count(trip => trip.was_put_off) == 89
 }
 
+test "a bus that's putting people off still turns, if its turning point is cleared or tightened" {
+  policy = turning_at(1, 29)
+  var world = run(hexagon(2, 99), late_load, each(372, 380, 460), policy)
+  expect world.buses[0].activity is :emptying
+  world.run_until(480, each(no_changes, turning_at(1, 1)))
+  expect world.buses[0].activity is :turning
+  expect world == run(hexagon(2, 99), late_load, 480, policy)
+}
+
 test "a bus doesn't turn if the next is too far behind" {
   expect run(hexagon(2, 99), late_load, 399, turning_at(1, 28))
     == run(hexagon(2, 99), late_load, 399)
@@ -168,6 +177,21 @@ test "a bus that's putting people off at the facing stop is the turning time beh
   expect decision(turning_at(2, 45), 2, 4, :emptying) == :turning
   expect decision(turning_at(2, 44), 2, 4, :emptying) == :driving
   expect decision(turning_at(2, 45), 2, 4, :loading) == :driving
+}
+
+// Bus 0 reaches stop 5, where someone is waiting, with bus 1 ten seconds behind it. Returns what it
+// does there, given how it came.
+fn activity_at_turning_point(came_by: Activity) -> Activity {
+  bus = Bus { cabin: Cabin.new(10), activity: came_by, stop: 5, reaches_stop_at: 0, busy_until: 0 }
+  other = Bus { ..bus, activity: :driving, reaches_stop_at: 10, busy_until: 10 }
+  var world = World { ..World.new(hexagon(2, 10)), buses: [bus, other] }
+  world.step(crowd(1, 5, 0), turning_at(5, 60))
+  world.buses[0].activity
+}
+
+test "a bus that has just crossed picks up, where one that drove there would turn" {
+  expect activity_at_turning_point(:turning) == :loading
+  expect activity_at_turning_point(:driving) == :turning
 }
 
 test "for holding, a bus that's putting people off is where it really is" {
