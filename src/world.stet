@@ -1,5 +1,7 @@
 // One copy of the route, which moves a second at a time. There's no chance in here: buses bunch
 // only because each passenger takes time to get on and off.
+part world_terms
+
 import ./bus { Activity, Bus, Cabin }
 import ./demand { Rider }
 import ./gaps { Gaps, Spot }
@@ -115,47 +117,6 @@ pub fn World.step(edit self, newcomers: [Rider], policy: Policy) {
   }
 
   @now += 1
-}
-
-spec fn has_begun_turn(bus: Bus) -> Bool { bus.activity is :emptying | :turning }
-
-spec fn World.position_across(self, stop: Size) -> Int {
-  (@stop_positions[@route.stop_facing(stop)] - @route.service.seconds_to_turn).floor_mod(@length)
-}
-
-// Where a bus counts as being, when another decides whether to turn.
-spec fn World.counted_position(self, bus: Bus) -> Int {
-  if bus.activity is :emptying { @position_across(bus.stop) } else { @position_of(bus) }
-}
-
-spec fn World.counted_arrival(self, bus: Bus) -> Int {
-  if bus.activity is :emptying {
-    @now + @route.service.seconds_to_turn
-  } else {
-    bus.reaches_stop_at
-  }
-}
-
-spec fn World.driving_time(self, from: Int, to: Int) -> Int {
-  if from <= to { to - from } else { to - from + @length }
-}
-
-// Of two buses in one place, the one that came later is behind.
-spec fn World.has_bus_behind(self, number: Size, gap: Int) -> Bool {
-  here = @counted_position(@buses[number])
-  any other, bus in @buses {
-    behind = @driving_time(@counted_position(bus), here)
-    came_later = (@counted_arrival(bus), other) > (@counted_arrival(@buses[number]), number)
-    if behind == 0 { came_later } else { behind <= gap }
-  }
-}
-
-spec fn World.is_clear_across(self, number: Size, gap: Int) -> Bool {
-  across = @position_across(@buses[number].stop)
-  every other, bus in @buses {
-    position = @counted_position(bus)
-    other == number or min(@driving_time(across, position), @driving_time(position, across)) > gap
-  }
 }
 
 // Has a bus that's free start on its next job, or go on to its next activity.
