@@ -121,6 +121,8 @@ pub fn World.step(edit self, newcomers: [Rider], policy: Policy) {
 
 // Has a bus that's free start on its next job, or go on to its next activity.
 fn World.act(edit self, number: Size, policy: Policy) {
+  spec before = old @buses[number]
+
   // A bus starts a turn only if another is within the turning gap behind it, and none is within
   // that gap across the street, counting every bus that has begun a turn as over there.
   claim if has_begun_turn(@buses[number]) and not has_begun_turn(old @buses[number]) {
@@ -128,6 +130,25 @@ fn World.act(edit self, number: Size, policy: Policy) {
       and (old self).has_bus_behind(number, policy.turn_gap)
       and (old self).is_clear_across(number, policy.turn_gap)
   }
+
+  // After its drop-offs, it does start one if that's allowed and the last bus here picked up.
+  claim if (old self).is_deciding(before) {
+    (@buses[number].activity is :emptying) == (old self).may_turn(number, policy)
+  }
+
+  // A turn that has begun is finished, whatever the policy now says and wherever the others are.
+  claim if before.activity is :emptying {
+    if before.cabin.riders.is_empty() {
+      @buses[number].activity is :turning
+    } else {
+      @buses[number].activity is :emptying
+        and @buses[number].cabin.riders.size == before.cabin.riders.size - 1
+    }
+  }
+
+  // A bus that has crossed picks up where it rejoins. It can't turn again until it has driven to
+  // another stop, since a turn is only decided after the drop-offs that follow a drive.
+  claim can_follow(before.activity, @buses[number].activity)
 
   match @buses[number].activity {
     :driving | :skipping => @buses[number].activity = :unloading
@@ -167,11 +188,7 @@ fn World.serve_or_pass_over(edit self, number: Size, policy: Policy) {
 // A bus that's putting people off is sure to cross, so it counts as crossing already, in the gaps
 // on both sides of the street. That's only for this decision: holding goes by the real gaps.
 fn World.should_turn(self, number: Size, policy: Policy) -> Bool {
-  claim result
-    == (policy.marks[@buses[number].stop].turns
-      and not @platforms[@buses[number].stop].was_passed_over
-      and @has_bus_behind(number, policy.turn_gap)
-      and @is_clear_across(number, policy.turn_gap))
+  claim result == @may_turn(number, policy)
 
   stop = @buses[number].stop
   var spots =

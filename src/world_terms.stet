@@ -2,6 +2,24 @@
 // that it judges, so that one slip can't change both.
 part of world
 
+spec fn can_follow(before: Activity, next: Activity) -> Bool {
+  match before {
+    :driving | :skipping => next is :unloading
+    :unloading => next is :unloading | :emptying | :skipping | :loading
+    :loading => next is :loading | :holding(_) | :driving
+    :holding(_) => next is :holding(_) | :driving
+    :emptying => next is :emptying | :turning
+    :turning => next is :loading
+  }
+}
+
+// Whether a bus has just finished its drop-offs, and so has to turn, skip or pick up.
+spec fn World.is_deciding(self, bus: Bus) -> Bool {
+  bus.activity is :unloading and every rider in bus.cabin.riders {
+    rider < @trips.size and @trips[rider].rider.destination != bus.stop
+  }
+}
+
 spec fn has_begun_turn(bus: Bus) -> Bool { bus.activity is :emptying | :turning }
 
 spec fn World.position_across(self, stop: Size) -> Int {
@@ -41,4 +59,11 @@ spec fn World.is_clear_across(self, number: Size, gap: Int) -> Bool {
     position = @counted_position(bus)
     other == number or min(@driving_time(across, position), @driving_time(position, across)) > gap
   }
+}
+
+spec fn World.may_turn(self, number: Size, policy: Policy) -> Bool {
+  policy.marks[@buses[number].stop].turns
+    and not @platforms[@buses[number].stop].was_passed_over
+    and @has_bus_behind(number, policy.turn_gap)
+    and @is_clear_across(number, policy.turn_gap)
 }
