@@ -53,12 +53,25 @@ pub fn Route.position_of(self, stop: Size) -> Int {
 // The seconds that it takes to drive all the way around without stopping.
 pub fn Route.length(self) -> Int { @position_of(@stops.size) }
 
-pub fn Route.stop_after(self, stop: Size) -> Size { (stop + 1) % @stops.size }
+pub fn Route.stop_after(self, stop: Size) -> Size {
+  claim if stop < @stops.size {
+    result == if stop == @stops.size - 1 { 0 } else { stop + 1 }
+  }
+
+  (stop + 1) % @stops.size
+}
 
 pub fn Route.stop_before(self, stop: Size) -> Size { (stop + @stops.size - 1) % @stops.size }
 
 // The stop across the street. Each end of the line faces itself.
-pub fn Route.stop_facing(self, stop: Size) -> Size { (@stops.size - stop) % @stops.size }
+pub fn Route.stop_facing(self, stop: Size) -> Size {
+  // The second faces the last, and so on.
+  claim if stop < @stops.size {
+    result == if stop == 0 { 0 } else { @stops.size - stop }
+  }
+
+  (@stops.size - stop) % @stops.size
+}
 
 // Whether crossing the street here would cut anything out of the loop.
 pub fn Route.can_turn_at(self, stop: Size) -> Bool {

@@ -31,6 +31,12 @@ pub type World {
   pub readonly stop_positions: List<Int>,
   pub readonly length: Int,
 }
+  // Each stop is its driving time on from the one before, and the last one's leads back to the
+  // first.
+  claim is_laid_out(@route, @stop_positions, @length)
+  claim @platforms.size == @route.stops.size
+  // Each bus is standing at a stop that it has reached, or is on its way to one.
+  claim every bus in @buses { is_on_route(bus, @route, @now) }
   // Two buses are never putting people off to turn at the same stop at once.
   claim every number, bus in @buses {
     every other in 0..number {
@@ -42,6 +48,12 @@ pub type World {
 
 // The day begins with nobody waiting, and the buses empty and evenly spaced.
 pub fn World.new(route: Route) -> World {
+  claim result.route == route and result.now == 0 and result.trips.is_empty()
+  claim result.buses.size == route.service.buses
+  claim every number, bus in result.buses {
+    result.true_position(bus) == number * result.length / route.service.buses
+  }
+
   count = route.service.buses
   World {
     route,
@@ -53,8 +65,19 @@ pub fn World.new(route: Route) -> World {
 }
 
 fn bus_at(route: Route, position: Int) -> Bus {
+  proved require 0 <= position < route.length()
+
+  claim result.activity is :driving and is_on_route(result, route, 0)
+  claim route.position_of(result.stop) - result.reaches_stop_at == position
+    or (result.stop == 0 and route.length() - result.reaches_stop_at == position)
+
   var stop: Size = 0, stop_position = 0
   while stop_position < position {
+    invariant stop < route.stops.size
+    invariant stop_position == route.position_of(stop)
+      or (stop == 0 and stop_position == route.length())
+    invariant stop_position - position <= drive_to(route, stop)
+
     stop_position += route.stops[stop].seconds_to_next
     stop = route.stop_after(stop)
   }
@@ -71,6 +94,8 @@ fn bus_at(route: Route, position: Int) -> Bus {
 
 // How far around the loop a bus is, in seconds of driving from the first stop.
 pub fn World.position_of(self, bus: Bus) -> Int {
+  claim if is_on_route(bus, @route, @now) { result == @true_position(bus) }
+
   (@stop_positions[bus.stop] - bus.seconds_from_stop(@now)).floor_mod(@length)
 }
 
@@ -113,7 +138,13 @@ pub fn World.step(edit self, newcomers: [Rider], policy: Policy) {
   }
 
   for number in 0..@buses.size {
-    while @buses[number].busy_until <= @now { @act(number, policy) }
+    invariant every done in 0..number { @buses[done].busy_until > @now }
+
+    while @buses[number].busy_until <= @now {
+      invariant every done in 0..number { @buses[done].busy_until > @now }
+
+      @act(number, policy)
+    }
   }
 
   @now += 1
@@ -122,6 +153,17 @@ pub fn World.step(edit self, newcomers: [Rider], policy: Policy) {
 // Has a bus that's free start on its next job, or go on to its next activity.
 fn World.act(edit self, number: Size, policy: Policy) {
   spec before = old @buses[number]
+  proved require number < @buses.size and @buses[number].busy_until <= @now
+
+  // No bus jumps. Only time moves one, except that one which begins crossing the street then counts
+  // as being on the other side.
+  claim @buses == (old @buses).with_item_at(number, @buses[number])
+  claim if before.activity is :emptying and @buses[number].activity is :turning {
+    @buses[number].stop == @route.stop_facing(before.stop)
+      and @buses[number].reaches_stop_at == @now + @route.service.seconds_to_turn
+  } else {
+    @true_position(@buses[number]) == (old self).true_position(before)
+  }
 
   // A bus starts a turn only if another is within the turning gap behind it, and none is within
   // that gap across the street, counting every bus that has begun a turn as over there.
@@ -163,6 +205,10 @@ fn World.act(edit self, number: Size, policy: Policy) {
 
 // Returns false if nobody else wants this stop.
 fn World.deliver_one(edit self, number: Size) -> Bool {
+  proved require @is_standing(number)
+
+  claim result or identical(self, old self)
+
   edit bus = @buses[number]
   stop = bus.stop
   rider = bus.cabin.remove_first(each => @trips[each].rider.destination == stop) else return false
@@ -172,6 +218,8 @@ fn World.deliver_one(edit self, number: Size) -> Bool {
 }
 
 fn World.serve_or_pass_over(edit self, number: Size, policy: Policy) {
+  proved require @is_standing(number)
+
   Bus { stop, cabin, .. } = @buses[number]
   turns = @should_turn(number, policy)
   was_passed_over = @platforms[stop].was_passed_over
@@ -193,19 +241,43 @@ fn World.should_turn(self, number: Size, policy: Policy) -> Bool {
   stop = @buses[number].stop
   var spots =
     @buses.map(bus => if bus.activity is :emptying { @crossing_spot(bus) } else { @spot_of(bus) })
+  prove every other, bus in @buses {
+    spots[other].position == @counted_position(bus)
+      and spots[other].reaches_stop_at == @counted_arrival(bus)
+  }
+
   here = gaps.around(spots, number, @length)
+  prove if policy.turn_gap < @length {
+    (here.behind <= policy.turn_gap) == @has_bus_behind(number, policy.turn_gap)
+  }
+
   spots[number] = @crossing_spot(@buses[number])
   across = gaps.around(spots, number, @length)
+  prove spots[number].position == @position_across(stop)
+  prove if policy.turn_gap < min(across.ahead, across.behind) {
+    policy.turn_gap < @length and @is_clear_across(number, policy.turn_gap)
+  }
+
+  prove if @has_bus_behind(number, policy.turn_gap) and @is_clear_across(number, policy.turn_gap) {
+    policy.turn_gap < @length and policy.turn_gap < min(across.ahead, across.behind)
+  }
+
   policy.should_turn(stop, here, across, @platforms[stop].was_passed_over)
 }
 
 fn World.serve(edit self, number: Size) {
+  proved require number < @buses.size and @buses[number].reaches_stop_at <= @now
+
   @buses[number].activity = :loading
   @platforms[@buses[number].stop].was_passed_over = false
 }
 
 // Returns false if the bus is full, or nobody is waiting.
 fn World.board_one(edit self, number: Size) -> Bool {
+  proved require @is_standing(number)
+
+  claim result or identical(self, old self)
+
   edit bus = @buses[number]
   if not bus.cabin.has_room() { return false }
   edit platform = @platforms[bus.stop]
@@ -219,6 +291,8 @@ fn World.board_one(edit self, number: Size) -> Bool {
 
 // The gaps are measured again each second, so a hold ends as soon as they're even.
 fn World.hold_or_leave(edit self, number: Size, ready_since: Size, policy: Policy) {
+  proved require @is_standing(number)
+
   claim (@buses[number].activity is :holding(_))
     == (policy.marks[old @buses[number].stop].holds
       and (old self).gaps_around(number).ahead < (old self).gaps_around(number).behind
@@ -245,6 +319,8 @@ fn World.drive_on(edit self, number: Size, activity: Activity) {
 
 // Returns false if the bus is empty.
 fn World.put_off_one(edit self, number: Size) -> Bool {
+  proved require @is_standing(number)
+
   edit bus = @buses[number]
   rider = bus.cabin.remove_first(_ => true) else return false
   @trips[rider].get_off(bus.stop, @now)

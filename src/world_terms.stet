@@ -2,6 +2,50 @@
 // that it judges, so that one slip can't change both.
 part of world
 
+spec fn is_laid_out(route: Route, positions: [Int], length: Int) -> Bool {
+  positions.size == route.stops.size and positions[0] == 0 and every stop, position in positions {
+    0 <= position < length
+      and position + route.stops[stop].seconds_to_next == (positions.get(stop + 1) else length)
+  }
+}
+
+// The seconds of driving to a stop from the one before it.
+spec fn drive_to(route: Route, stop: Int) -> Int {
+  require 0 <= stop < route.stops.size
+
+  route.stops[if stop == 0 { route.stops.size - 1 } else { stop - 1 }].seconds_to_next
+}
+
+spec fn is_moving(bus: Bus) -> Bool { bus.activity is :driving | :skipping | :turning }
+
+spec fn World.is_standing(self, number: Size) -> Bool {
+  number < @buses.size and not is_moving(@buses[number])
+}
+
+spec fn is_on_route(bus: Bus, route: Route, now: Int) -> Bool {
+  if bus.stop >= route.stops.size or bus.busy_until < now { return false }
+  if not is_moving(bus) { return bus.reaches_stop_at <= now }
+  longest = if bus.activity is :turning {
+    route.service.seconds_to_turn
+  } else {
+    drive_to(route, bus.stop)
+  }
+
+  bus.busy_until == bus.reaches_stop_at and bus.reaches_stop_at - now <= longest
+}
+
+// A bus that's moving is short of its stop by the seconds that it has left.
+spec fn World.true_position(self, bus: Bus) -> Int {
+  opaque
+
+  require bus.stop < @stop_positions.size
+
+  claim 0 <= result < @length
+
+  seconds_left = if is_moving(bus) { bus.reaches_stop_at - @now } else { 0 }
+  (@stop_positions[bus.stop] - seconds_left).floor_mod(@length)
+}
+
 spec fn can_follow(before: Activity, next: Activity) -> Bool {
   match before {
     :driving | :skipping => next is :unloading
@@ -23,12 +67,16 @@ spec fn World.is_deciding(self, bus: Bus) -> Bool {
 spec fn has_begun_turn(bus: Bus) -> Bool { bus.activity is :emptying | :turning }
 
 spec fn World.position_across(self, stop: Size) -> Int {
+  opaque
+
+  claim 0 <= result < @length
+
   (@stop_positions[@route.stop_facing(stop)] - @route.service.seconds_to_turn).floor_mod(@length)
 }
 
 // Where a bus counts as being, when another decides whether to turn.
 spec fn World.counted_position(self, bus: Bus) -> Int {
-  if bus.activity is :emptying { @position_across(bus.stop) } else { @position_of(bus) }
+  if bus.activity is :emptying { @position_across(bus.stop) } else { @true_position(bus) }
 }
 
 spec fn World.counted_arrival(self, bus: Bus) -> Int {
