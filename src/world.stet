@@ -105,7 +105,19 @@ fn World.spot_of(self, bus: Bus) -> Spot {
 
 pub fn World.spots(self) -> List<Spot> { @buses.map(bus => @spot_of(bus)) }
 
-pub fn World.gaps_around(self, number: Size) -> Gaps { gaps.around(@spots(), number, @length) }
+pub fn World.gaps_around(self, number: Size) -> Gaps {
+  require number < @buses.size
+
+  claim (result.ahead < result.behind) == @is_nearer_bus_ahead(number)
+
+  spots = @spots()
+  prove every other, bus in @buses {
+    spots[other].position == @true_position(bus)
+      and spots[other].reaches_stop_at == bus.reaches_stop_at
+  }
+
+  gaps.around(spots, number, @length)
+}
 
 pub fn World.waiting_count(self) -> Int { @platforms.sum(platform => Int(platform.queue.size)) }
 
@@ -191,6 +203,28 @@ fn World.act(edit self, number: Size, policy: Policy) {
   // A bus that has crossed picks up where it rejoins. It can't turn again until it has driven to
   // another stop, since a turn is only decided after the drop-offs that follow a drive.
   claim can_follow(before.activity, @buses[number].activity)
+
+  // A bus that's ready to leave is held just when the rule says, and otherwise drives on.
+  claim if (old self).is_ready(before) {
+    if (old self).may_hold(number, hold_start(before, @now), policy) {
+      @buses[number].activity is :holding(_) and @buses[number].busy_until == @now + 1
+    } else {
+      @buses[number].activity is :driving
+    }
+  }
+
+  // A hold is timed from when the bus was first ready to leave, whoever has boarded since.
+  claim if @buses[number].activity is :holding(since) {
+    since == hold_start(before, @now)
+      and (before.activity is :holding(_) or (old self).is_ready(before))
+  }
+
+  // Past the limit, or anywhere but a holding point, a bus stays only because someone is boarding.
+  claim if before.activity is :loading | :holding(_) and not is_moving(@buses[number]) {
+    @buses[number].cabin.riders.size > before.cabin.riders.size
+      or (policy.marks[before.stop].holds
+        and @buses[number].busy_until <= hold_start(before, @now) + policy.max_hold)
+  }
 
   match @buses[number].activity {
     :driving | :skipping => @buses[number].activity = :unloading
@@ -293,10 +327,7 @@ fn World.board_one(edit self, number: Size) -> Bool {
 fn World.hold_or_leave(edit self, number: Size, ready_since: Size, policy: Policy) {
   proved require @is_standing(number)
 
-  claim (@buses[number].activity is :holding(_))
-    == (policy.marks[old @buses[number].stop].holds
-      and (old self).gaps_around(number).ahead < (old self).gaps_around(number).behind
-      and @now - ready_since < policy.max_hold)
+  claim (@buses[number].activity is :holding(_)) == (old self).may_hold(number, ready_since, policy)
 
   if not policy.should_hold(@buses[number].stop, @gaps_around(number), @now - ready_since) {
     return @drive_on(number, :driving)

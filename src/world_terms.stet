@@ -115,3 +115,38 @@ spec fn World.may_turn(self, number: Size, policy: Policy) -> Bool {
     and @has_bus_behind(number, policy.turn_gap)
     and @is_clear_across(number, policy.turn_gap)
 }
+
+// Whether a bus has picked up everyone that it can.
+spec fn World.is_ready(self, bus: Bus) -> Bool {
+  bus.activity is :loading | :holding(_)
+    and (bus.cabin.riders.size == bus.cabin.capacity or @platforms[bus.stop].queue.size == 0)
+}
+
+// When a bus's hold began, or would begin.
+spec fn hold_start(bus: Bus, now: Int) -> Int {
+  if bus.activity is :holding(since) { since } else { now }
+}
+
+// How far one bus is behind another. Of two in one place, the first to arrive is a lap behind the
+// second.
+spec fn World.gap_between(self, follower: Int, leader: Int) -> Int {
+  gap = @driving_time(@true_position(@buses[follower]), @true_position(@buses[leader]))
+  came_later =
+    (@buses[follower].reaches_stop_at, follower) > (@buses[leader].reaches_stop_at, leader)
+  if gap == 0 and not came_later { @length } else { gap }
+}
+
+// Whether some bus ahead is nearer than every bus behind.
+spec fn World.is_nearer_bus_ahead(self, number: Size) -> Bool {
+  any leader in 0..@buses.size {
+    every follower in 0..@buses.size {
+      @gap_between(number, leader) < @gap_between(follower, number)
+    }
+  }
+}
+
+spec fn World.may_hold(self, number: Size, since: Int, policy: Policy) -> Bool {
+  policy.marks[@buses[number].stop].holds
+    and @is_nearer_bus_ahead(number)
+    and @now - since < policy.max_hold
+}
