@@ -204,6 +204,26 @@ fn World.act(edit self, number: Size, policy: Policy) {
   // another stop, since a turn is only decided after the drop-offs that follow a drive.
   claim can_follow(before.activity, @buses[number].activity)
 
+  // One that doesn't turn skips just when it's crowded at a skipping point, and the last bus here
+  // picked up.
+  claim if (old self).is_deciding(before) and @buses[number].activity is not :emptying {
+    (@buses[number].activity is :skipping) == (old self).may_skip(before, policy)
+  }
+
+  // No bus carries anyone past their stop: it unloads until all who want this one are off.
+  claim if before.activity is :unloading {
+    (@buses[number].activity is not :unloading) == (old self).is_deciding(before)
+  }
+
+  // A stop remembers whether its last bus picked up, and only the next bus there changes that.
+  claim every stop, platform in @platforms {
+    if stop == before.stop and ((old self).is_deciding(before) or before.activity is :turning) {
+      platform.was_passed_over == (@buses[number].activity is not :loading)
+    } else {
+      platform.was_passed_over == (old @platforms)[stop].was_passed_over
+    }
+  }
+
   // A bus that's ready to leave is held just when the rule says, and otherwise drives on.
   claim if (old self).is_ready(before) {
     if (old self).may_hold(number, hold_start(before, @now), policy) {

@@ -116,6 +116,12 @@ spec fn World.may_turn(self, number: Size, policy: Policy) -> Bool {
     and @is_clear_across(number, policy.turn_gap)
 }
 
+spec fn World.may_skip(self, bus: Bus, policy: Policy) -> Bool {
+  policy.marks[bus.stop].skips
+    and not @platforms[bus.stop].was_passed_over
+    and 100 * bus.cabin.riders.size >= policy.crowded_at * bus.cabin.capacity
+}
+
 // Whether a bus has picked up everyone that it can.
 spec fn World.is_ready(self, bus: Bus) -> Bool {
   bus.activity is :loading | :holding(_)
