@@ -26,6 +26,11 @@ pub fn Cabin.add(edit self, rider: Size) {
 }
 
 pub fn Cabin.remove_first(edit self, is_leaving: fn(Size) -> Bool) -> Size? {
+  // Only the person who is returned has left.
+  claim every rider: Size {
+    @riders.count_of(rider) == (old @riders).count_of(rider) - if result == rider { 1 } else { 0 }
+  }
+
   @riders.remove(try @riders.find_where(rider => is_leaving(rider)))
 }
 

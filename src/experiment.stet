@@ -30,6 +30,11 @@ pub fn Experiment.is_open(self) -> Bool { demand.is_open(@baseline.route, @now()
 // Buses run on after closing time until both copies have delivered everyone, so that a policy
 // can't look good by leaving trips unfinished.
 pub fn Experiment.is_over(self) -> Bool {
+  claim result
+    == (not @is_open()
+      and @yours.trips.all(trip => trip.place is :arrived)
+      and @baseline.trips.all(trip => trip.place is :arrived))
+
   not @is_open() and @yours.is_empty() and @baseline.is_empty()
 }
 

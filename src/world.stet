@@ -7,7 +7,7 @@ import ./demand { Rider }
 import ./gaps { Gaps, Spot }
 import ./policy { Policy }
 import ./route { Route }
-import ./trip { Trip }
+import ./trip { Place, Trip }
 
 pub data Platform {
   // The indexes of the trips that are waiting at a stop, with the next to board first.
@@ -37,6 +37,22 @@ pub type World {
   claim @platforms.size == @route.stops.size
   // Each bus is standing at a stop that it has reached, or is on its way to one.
   claim every bus in @buses { is_on_route(bus, @route, @now) }
+  // Nobody vanishes. Everyone is just where their trip says, once, and is nowhere else.
+  claim every person, trip in @trips { is_found_once(person, trip.place, @platforms, @buses) }
+  claim every stop, platform in @platforms {
+    every person in platform.queue.items() {
+      person < @trips.size and @trips[person].place == :waiting_at(stop)
+    }
+  }
+  claim every number, bus in @buses {
+    every person in bus.cabin.riders {
+      person < @trips.size and @trips[person].place == :on_bus(number)
+    }
+  }
+  // Nobody is put off at their own stop, to queue for a trip that they've finished.
+  claim every bus in @buses {
+    if bus.activity is :emptying { has_made_drop_offs(bus, @trips) }
+  }
   // Two buses are never putting people off to turn at the same stop at once.
   claim every number, bus in @buses {
     every other in 0..number {
@@ -67,7 +83,9 @@ pub fn World.new(route: Route) -> World {
 fn bus_at(route: Route, position: Int) -> Bus {
   proved require 0 <= position < route.length()
 
-  claim result.activity is :driving and is_on_route(result, route, 0)
+  claim result.activity is :driving
+    and result.cabin.riders.is_empty()
+    and is_on_route(result, route, 0)
   claim route.position_of(result.stop) - result.reaches_stop_at == position
     or (result.stop == 0 and route.length() - result.reaches_stop_at == position)
 
@@ -123,7 +141,11 @@ pub fn World.waiting_count(self) -> Int { @platforms.sum(platform => Int(platfor
 
 pub fn World.riding_count(self) -> Int { @buses.sum(bus => Int(bus.cabin.riders.size)) }
 
-pub fn World.is_empty(self) -> Bool { @waiting_count() == 0 and @riding_count() == 0 }
+pub fn World.is_empty(self) -> Bool {
+  claim result == every trip in @trips { trip.place is :arrived }
+
+  @waiting_count() == 0 and @riding_count() == 0
+}
 
 // Where a bus would be if it began crossing now: the turning time short of the stop where it will
 // rejoin.
@@ -272,7 +294,7 @@ fn World.deliver_one(edit self, number: Size) -> Bool {
 }
 
 fn World.serve_or_pass_over(edit self, number: Size, policy: Policy) {
-  proved require @is_standing(number)
+  proved require number < @buses.size and @is_deciding(@buses[number])
 
   Bus { stop, cabin, .. } = @buses[number]
   turns = @should_turn(number, policy)
@@ -328,7 +350,7 @@ fn World.serve(edit self, number: Size) {
 
 // Returns false if the bus is full, or nobody is waiting.
 fn World.board_one(edit self, number: Size) -> Bool {
-  proved require @is_standing(number)
+  proved require number < @buses.size and @buses[number].activity is :loading | :holding(_)
 
   claim result or identical(self, old self)
 
@@ -370,7 +392,7 @@ fn World.drive_on(edit self, number: Size, activity: Activity) {
 
 // Returns false if the bus is empty.
 fn World.put_off_one(edit self, number: Size) -> Bool {
-  proved require @is_standing(number)
+  proved require number < @buses.size and @buses[number].activity is :emptying
 
   edit bus = @buses[number]
   rider = bus.cabin.remove_first(_ => true) else return false

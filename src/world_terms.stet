@@ -46,6 +46,15 @@ spec fn World.true_position(self, bus: Bus) -> Int {
   (@stop_positions[bus.stop] - seconds_left).floor_mod(@length)
 }
 
+spec fn is_found_once(person: Size, place: Place, platforms: [Platform], buses: [Bus]) -> Bool {
+  match place {
+    :waiting_at(stop) =>
+      stop < platforms.size and platforms[stop].queue.items().count_of(person) == 1
+    :on_bus(number) => number < buses.size and buses[number].cabin.riders.count_of(person) == 1
+    :arrived => true
+  }
+}
+
 spec fn can_follow(before: Activity, next: Activity) -> Bool {
   match before {
     :driving | :skipping => next is :unloading
@@ -57,11 +66,15 @@ spec fn can_follow(before: Activity, next: Activity) -> Bool {
   }
 }
 
+spec fn has_made_drop_offs(bus: Bus, trips: [Trip]) -> Bool {
+  every person in bus.cabin.riders {
+    person < trips.size and trips[person].rider.destination != bus.stop
+  }
+}
+
 // Whether a bus has just finished its drop-offs, and so has to turn, skip or pick up.
 spec fn World.is_deciding(self, bus: Bus) -> Bool {
-  bus.activity is :unloading and every rider in bus.cabin.riders {
-    rider < @trips.size and @trips[rider].rider.destination != bus.stop
-  }
+  bus.activity is :unloading and has_made_drop_offs(bus, @trips)
 }
 
 spec fn has_begun_turn(bus: Bus) -> Bool { bus.activity is :emptying | :turning }
