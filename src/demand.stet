@@ -12,6 +12,8 @@ pub fn is_open(route: Route, now: Size) -> Bool { now < route.service.hours * se
 
 // Draws the people who turn up in one second.
 pub fn newcomers(route: Route, now: Size, edit rng: Rng) -> List<Rider> {
+  claim every rider in result { rider.appeared == now }
+
   var riders = List<Rider>()
   if not is_open(route, now) { return riders }
 

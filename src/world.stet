@@ -162,19 +162,33 @@ pub spec fn World.riders(self) -> [Rider] { @trips.map(trip => trip.rider) }
 
 // Runs one second, in which these people turn up.
 pub fn World.step(edit self, newcomers: [Rider], policy: Policy) {
+  proved require every rider in newcomers { rider.appeared == @now }
+
   // Whatever the policy does, no trip is dropped, made up or given to someone else.
   claim @riders() == (old self).riders() + newcomers
   claim @now == old @now + 1
 
+  // The second counts as waiting for everyone in a queue, and as riding for everyone on a bus.
+  claim every person, trip in @trips {
+    trip.waiting_time(@now)
+        == (old self).waited(person) + (if trip.place is :waiting_at(_) { 1 } else { 0 })
+      and trip.riding_time(@now)
+        == (old self).rode(person) + (if trip.place is :on_bus(_) { 1 } else { 0 })
+  }
+
   for rider in newcomers {
+    invariant @has_times_of(old self)
+
     @platforms[rider.origin].queue.push_back(@trips.size)
     @trips.push(Trip.new(rider))
   }
 
   for number in 0..@buses.size {
+    invariant @has_times_of(old self)
     invariant every done in 0..number { @buses[done].busy_until > @now }
 
     while @buses[number].busy_until <= @now {
+      invariant @has_times_of(old self)
       invariant every done in 0..number { @buses[done].busy_until > @now }
 
       @act(number, policy)
@@ -197,6 +211,16 @@ fn World.act(edit self, number: Size, policy: Policy) {
       and @buses[number].reaches_stop_at == @now + @route.service.seconds_to_turn
   } else {
     @true_position(@buses[number]) == (old self).true_position(before)
+  }
+
+  // People only move between this bus and the stop where it stands, and keep their time so far.
+  claim @trips.size == old @trips.size
+  claim every person, trip in @trips {
+    was = (old @trips)[person]
+    trip.rider == was.rider
+      and (trip.place == was.place or can_move(was, trip.place, before, number))
+      and trip.waiting_time(@now) == was.waiting_time(@now)
+      and trip.riding_time(@now) == was.riding_time(@now)
   }
 
   // A bus starts a turn only if another is within the turning gap behind it, and none is within

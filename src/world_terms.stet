@@ -55,6 +55,32 @@ spec fn is_found_once(person: Size, place: Place, platforms: [Platform], buses: 
   }
 }
 
+spec fn can_move(trip: Trip, to: Place, bus: Bus, number: Size) -> Bool {
+  match bus.activity {
+    :loading | :holding(_) => trip.place == :waiting_at(bus.stop) and to == :on_bus(number)
+    :unloading =>
+      trip.place == :on_bus(number) and to is :arrived and trip.rider.destination == bus.stop
+    :emptying => trip.place == :on_bus(number) and to == :waiting_at(bus.stop)
+    :driving | :skipping | :turning => false
+  }
+}
+
+// These are 0 for someone who hasn't turned up yet.
+spec fn World.waited(self, person: Int) -> Int {
+  if @trips.get(person) is some(trip) { trip.waiting_time(@now) } else { 0 }
+}
+
+spec fn World.rode(self, person: Int) -> Int {
+  if @trips.get(person) is some(trip) { trip.riding_time(@now) } else { 0 }
+}
+
+spec fn World.has_times_of(self, earlier: World) -> Bool {
+  every person, trip in @trips {
+    trip.waiting_time(@now) == earlier.waited(person)
+      and trip.riding_time(@now) == earlier.rode(person)
+  }
+}
+
 spec fn can_follow(before: Activity, next: Activity) -> Bool {
   match before {
     :driving | :skipping => next is :unloading
