@@ -1,4 +1,6 @@
 // One day on two copies of a route: `yours` follows the planner's policy, and `baseline` doesn't.
+part experiment_terms
+
 import random { Rng }
 import ./comparison { Comparison }
 import ./demand
@@ -13,14 +15,29 @@ pub type Experiment {
   pub readonly your_trail: Trail = Trail.new(),
   pub readonly baseline_trail: Trail = Trail.new(),
   rng: Rng,
+  day: ProofOnly<Int>,
 }
   // Both copies show the same time, and have had exactly the same passengers at the same times.
   claim @yours.now == @baseline.now
   claim @yours.riders() == @baseline.riders()
+  claim @yours.route == @baseline.route
+  // No policy touches the second copy, or who turns up: they follow from the route, the day and the
+  // time.
+  claim alone_at(@baseline.route, @day, @baseline.now) is some(alone)
+    and identical(alone.world, @baseline)
+    and identical(alone.trail, @baseline_trail)
+    and identical(alone.rng, @rng)
 
 // The same `day` always brings the same people.
 pub fn Experiment.new(route: Route, day: Int) -> Experiment {
-  Experiment { yours: World.new(route), baseline: World.new(route), rng: random.new(day) }
+  claim result.has_equal_copies() and result.baseline.route == route and result.day == day
+
+  Experiment {
+    yours: World.new(route),
+    baseline: World.new(route),
+    rng: random.new(day),
+    day: proof_only(day),
+  }
 }
 
 pub fn Experiment.now(self) -> Size { @baseline.now }
@@ -39,6 +56,11 @@ pub fn Experiment.is_over(self) -> Bool {
 }
 
 fn Experiment.step(edit self, policy: Policy) {
+  claim @baseline.route == old @baseline.route
+  claim if (old self).has_equal_copies() and policy == Policy.unchanged(old @baseline.route) {
+    @has_equal_copies()
+  }
+
   newcomers = demand.newcomers(@baseline.route, @now(), edit @rng)
   @yours.step(newcomers, policy)
   @baseline.step(newcomers, Policy.unchanged(@baseline.route))
@@ -48,6 +70,11 @@ fn Experiment.step(edit self, policy: Policy) {
 
 // Runs for this long, or until the day is over.
 pub fn Experiment.advance(edit self, seconds: Size, policy: Policy) {
+  // If she changes nothing, the copies never differ.
+  claim if (old self).has_equal_copies() and policy == Policy.unchanged(old @baseline.route) {
+    @has_equal_copies()
+  }
+
   for _ in 0..seconds {
     if @is_over() { return }
     @step(policy)

@@ -126,6 +126,12 @@ fn Town.policy(self) -> Policy {
   }
 }
 
+test "thresholds change nothing until a stop is marked" (town: Town, day: u8) {
+  var experiment = Experiment.new(town.route(), day)
+  experiment.advance(3600, Policy { ..town.policy(), marks: Policy.unchanged(town.route()).marks })
+  expect experiment.yours == experiment.baseline
+}
+
 // A rider's times, counted a second at a time from where they're seen.
 data Stopwatch { waiting: Int = 0, riding: Int = 0 }
 

@@ -40,6 +40,8 @@ pub data Policy {
 }
 
 pub fn Policy.unchanged(route: Route) -> Policy {
+  claim every marks in result.marks { not (marks.holds or marks.skips or marks.turns) }
+
   Policy { marks: List.filled(route.stops.size, Marks {}) }
 }
 

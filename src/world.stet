@@ -167,6 +167,7 @@ pub fn World.step(edit self, newcomers: [Rider], policy: Policy) {
   // Whatever the policy does, no trip is dropped, made up or given to someone else.
   claim @riders() == (old self).riders() + newcomers
   claim @now == old @now + 1
+  claim @route == old @route
 
   // The second counts as waiting for everyone in a queue, and as riding for everyone on a bus.
   claim every person, trip in @trips {
