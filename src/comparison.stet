@@ -65,6 +65,42 @@ spec fn is_total_from(stop: Int, times: Times, trips: [Trip], now: Size) -> Bool
       == trips.sum(trip => if trip.rider.origin == stop { trip.riding_time(now) } else { 0 })
 }
 
+// The people from one stop, or everyone.
+spec fn is_among(trip: Trip, stop: Int?) -> Bool { stop is none or stop == trip.rider.origin }
+
+// How much longer each of the first `count` trips is than its twin, or 0 if it's from another stop.
+spec fn excesses(stop: Int?, trips: [Trip], twins: [Trip], count: Int, now: Int) -> [Int] {
+  require 0 <= count <= trips.size, trips.size == twins.size
+
+  range_list(0, count).map(index => {
+    if is_among(trips[index], stop) {
+      elapsed(trips[index], now) - elapsed(twins[index], now)
+    } else {
+      0
+    }
+  })
+}
+
+spec fn Side.sums_up(self, changes: [Int]) -> Bool {
+  @riders == changes.count(seconds => seconds > 0)
+    and @large_changes == changes.count(seconds => seconds >= 5 * 60)
+    and @seconds == changes.sum(seconds => max(seconds, 0))
+}
+
+spec fn Tally.has_sides_of(
+  self,
+  stop: Int?,
+  yours: [Trip],
+  baseline: [Trip],
+  count: Int,
+  now: Int,
+) -> Bool {
+  require 0 <= count <= yours.size, yours.size == baseline.size
+
+  @worse.sums_up(excesses(stop, yours, baseline, count, now))
+    and @better.sums_up(excesses(stop, baseline, yours, count, now))
+}
+
 // People count under the stop where they first waited, even if they were put off at another.
 pub data Comparison { by_stop: List<Tally>, overall: Tally }
 
@@ -86,8 +122,16 @@ pub fn compare(yours: [Trip], baseline: [Trip], stop_count: Size, now: Size) -> 
       and is_total_from(stop, tally.baseline, baseline, now)
   }
 
+  // Overall and at each stop, each side has just its own people, and all that they gained or lost.
+  claim result.overall.has_sides_of(none, yours, baseline, yours.size, now)
+  claim every stop, tally in result.by_stop {
+    tally.has_sides_of(stop, yours, baseline, yours.size, now)
+  }
+
   var by_stop = List.filled(stop_count, Tally {}), overall = Tally {}
   for index, trip in yours {
+    invariant overall.has_sides_of(none, yours, baseline, index, now)
+    invariant every stop, tally in by_stop { tally.has_sides_of(stop, yours, baseline, index, now) }
     invariant every stop, tally in by_stop {
       is_total_from(stop, tally.baseline, baseline[..index], now)
     }
@@ -106,6 +150,14 @@ pub fn worse_off(yours: [Trip], baseline: [Trip], stop: Size, now: Size) -> List
   claim every index in 0..yours.size {
     result.has(index)
       == (yours[index].rider.origin == stop and is_later(yours[index], baseline[index], now))
+  }
+
+  // Nobody is listed twice, and whoever lost more comes first.
+  claim every index in result { result.count_of(index) == 1 }
+  claim every row in 1..result.size {
+    (above, below) = (result[row - 1], result[row])
+    elapsed(yours[above], now) - elapsed(baseline[above], now)
+      >= elapsed(yours[below], now) - elapsed(baseline[below], now)
   }
 
   var found = List<Size>()
