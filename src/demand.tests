@@ -32,3 +32,10 @@ test "a seed repeats its day, and another gives a different one" {
   expect whole_day(sample(), 1) == whole_day(sample(), 1)
   expect whole_day(sample(), 1) != whole_day(sample(), 2)
 }
+
+test "the last person turns up in the last second of the route's hours" {
+  var route = sample()
+  route.stops[0].riders_per_hour = 3600
+  route.service.hours = each(1, 24)
+  expect whole_day(route, 1).last()?.appeared == route.service.hours * 3600 - 1
+}

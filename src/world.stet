@@ -37,6 +37,10 @@ pub type World {
   claim @platforms.size == @route.stops.size
   // Each bus is standing at a stop that it has reached, or is on its way to one.
   claim every bus in @buses { is_on_route(bus, @route, @now) }
+  // No bus carries more people than the route says that it has room for.
+  claim every bus in @buses {
+    bus.cabin.riders.size <= bus.cabin.capacity and bus.cabin.capacity == @route.service.capacity
+  }
   // Nobody vanishes. Everyone is just where their trip says, once, and is nowhere else.
   claim every person, trip in @trips { is_found_once(person, trip.place, @platforms, @buses) }
   claim every stop, platform in @platforms {
@@ -86,6 +90,7 @@ fn bus_at(route: Route, position: Int) -> Bus {
   claim result.activity is :driving
     and result.cabin.riders.is_empty()
     and is_on_route(result, route, 0)
+  claim result.cabin.capacity == route.service.capacity
   claim route.position_of(result.stop) - result.reaches_stop_at == position
     or (result.stop == 0 and route.length() - result.reaches_stop_at == position)
 
@@ -222,6 +227,17 @@ fn World.act(edit self, number: Size, policy: Policy) {
       and (trip.place == was.place or can_move(was, trip.place, before, number))
       and trip.waiting_time(@now) == was.waiting_time(@now)
       and trip.riding_time(@now) == was.riding_time(@now)
+  }
+
+  // Each person takes the route's time to get on or off, which is what makes buses bunch.
+  claim if @buses[number].cabin.riders.size > before.cabin.riders.size {
+    @buses[number].cabin.riders == before.cabin.riders + [(old @platforms)[before.stop].queue[0]]
+      and @buses[number].busy_until == @now + @route.service.seconds_to_board
+  }
+
+  claim if @buses[number].cabin.riders.size < before.cabin.riders.size {
+    @buses[number].cabin.riders.size == before.cabin.riders.size - 1
+      and @buses[number].busy_until == @now + @route.service.seconds_to_alight
   }
 
   // A bus starts a turn only if another is within the turning gap behind it, and none is within

@@ -30,6 +30,13 @@ test "people board in turn, and ride past the end of the loop to their stop" {
   expect world.is_empty()
 }
 
+test "getting on and off take the times that the route gives" {
+  var slow = hexagon(1, 10)
+  slow.service.seconds_to_board = 7
+  slow.service.seconds_to_alight = 5
+  expect run(slow, crowd(2, 0, 1), 200).times() == [(0, 114), (7, 112)]
+}
+
 test "a bus that finds more people falls behind" {
   world = run(hexagon(2, 50), crowd(20, 0, 2) + crowd(2, 3, 5), 90)
   expect world.buses.map(bus => world.position_of(bus)) == [30, 384]
@@ -205,4 +212,29 @@ test "each full bus leaves behind those who have come since the last one" {
   expect world.trips.map(trip => trip.was_left_behind) == [false, true, false]
   world.run_until(400, no_changes)
   expect world.trips.map(trip => trip.was_left_behind) == [false, true, true]
+}
+
+// Bus 0 crosses the street from stop 1, where someone is waiting and bus 1 is busy.
+fn is_left_behind(other_activity: Activity) -> Bool {
+  bus = Bus {
+    cabin: Cabin.new(10),
+    activity: :emptying,
+    stop: 1,
+    reaches_stop_at: 0,
+    busy_until: 0,
+  }
+
+  arrival = if other_activity is :driving | :skipping | :turning { 1 } else { 0 }
+  other = Bus { ..bus, activity: other_activity, reaches_stop_at: arrival, busy_until: 1 }
+  var world = World { ..World.new(hexagon(2, 10)), buses: [bus, other] }
+  world.step(crowd(1, 1, 2), no_changes)
+  world.trips[0].was_left_behind
+}
+
+test "nobody is left behind while another bus at the stop may pick them up" {
+  for activity in [Activity.unloading, :loading, :holding(0)] {
+    expect not is_left_behind(activity)
+  }
+
+  for activity in [Activity.driving, :skipping, :turning] { expect is_left_behind(activity) }
 }
