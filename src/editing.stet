@@ -10,8 +10,8 @@ pub data Entry {
   was_refused: Bool = false,
 }
 
-// The route before an edit, with the policy's marks for its stops.
-pub data Earlier { route: Route, marks: List<Marks> }
+// The route before an edit, with the policy's marks for its stops if the edit changed those too.
+pub data Earlier { route: Route, marks: List<Marks>? }
 
 // An empty entry keeps the field as it is.
 pub fn App.submit(edit self, entry: Entry) {
@@ -22,7 +22,7 @@ pub fn App.submit(edit self, entry: Entry) {
       return
     }
 
-    @change_route(changed)
+    if changed != @route() { @change_route(changed, none) }
   }
 
   @dialog = none
@@ -40,7 +40,7 @@ pub fn App.add_stop(edit self) {
 
   // allow(slow-guard): the name is only a few bytes long.
   changed.stops.insert(at, new_stop("Stop {changed.stops.size + 1}"))
-  @change_route(changed)
+  @change_route(changed, @policy.marks)
   @policy.marks.insert(at, Marks {})
   @selected_stop = at
   @fit_to_stops()
@@ -55,19 +55,16 @@ pub fn App.remove_stop(edit self) {
 
   var changed = copy @route()
   changed.stops.remove(@selected_stop)
-  @change_route(changed)
+  @change_route(changed, @policy.marks)
   @policy.marks.remove(@selected_stop)
   @fit_to_stops()
 }
 
 // Leaves the smallest route there can be, to build on.
 pub fn App.clear_route(edit self) {
-  @change_route(Route {
-    stops: [new_stop("Stop 1"), new_stop("Stop 2")],
-    service: @route().service,
-  })
-
-  @policy.marks = Policy.unchanged(@route()).marks
+  cleared = Route { stops: [new_stop("Stop 1"), new_stop("Stop 2")], service: @route().service }
+  marks = replace(edit @policy.marks, Policy.unchanged(cleared).marks)
+  if cleared != @route() or marks != @policy.marks { @change_route(cleared, marks) }
   @selected_stop = 0
 }
 
@@ -77,14 +74,13 @@ pub fn App.undo(edit self) {
     return
   }
 
-  if earlier.marks.size != @policy.marks.size { @policy.marks = earlier.marks }
+  if earlier.marks is some(marks) { @policy.marks = marks }
   @start_day(earlier.route)
   @fit_to_stops()
 }
 
-fn App.change_route(edit self, changed: Route) {
-  if changed == @route() { return }
-  @history.push(Earlier { route: @route(), marks: @policy.marks })
+fn App.change_route(edit self, changed: Route, take marks_to_restore: List<Marks>?) {
+  @history.push(Earlier { route: @route(), marks: marks_to_restore })
   @start_day(changed)
 }
 

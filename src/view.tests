@@ -391,6 +391,29 @@ test "marks stay with their stops, and an undo brings both back" {
   expect desk.app.policy.marks[0].holds and desk.app.policy.marks[2].skips
 }
 
+test "undoing a clear brings the marks back, even on a route of two stops" {
+  var desk = Desk.new()
+  desk.press("4c\rQuay\r1h4cu")
+  expect desk.app.route().stops[0].name == "Quay" and desk.app.policy.marks[0].holds
+}
+
+test "a clear that only takes the marks away doesn't leave their results behind" {
+  var desk = Desk.new()
+  desk.press("4c1H+++")
+  desk.watch(10)
+  expect desk.app.experiment.yours != desk.app.experiment.baseline
+  desk.press("4c")
+  expect desk.app.experiment.now() == 0 and not desk.app.policy.marks[0].holds
+  desk.press("cu")
+  expect desk.app.policy.marks[0].holds
+}
+
+test "undoing an edit to a field keeps the marks that were set since" {
+  var desk = Desk.new()
+  desk.press("4\rQuay\r1h4u")
+  expect desk.app.route() == sample() and desk.app.policy.marks[0].holds
+}
+
 test "a turning point that becomes the end of the line is dropped, and she's told" {
   var desk = Desk.new()
   desk.press("{right}t{left}4x")
