@@ -1,6 +1,8 @@
 // These tests run the real main on a fake terminal. Time is simulated, so waiting takes no time.
+import sim
 import sockets { FakeSignals }
 import system { FakeDisk, FakeEnv, FakeLog, FakeStdin, FakeStdout }
+import tasks
 import unix { FakeTerminal }
 
 with Env = FakeEnv.new(),
@@ -61,6 +63,24 @@ test "an edit just before a signal is saved" {
   Signals.after(1200ms, :term)
   _ = main()
   expect first_saved_stop() == "Ferry"
+}
+
+test "an edit is saved within half a second, while the program is still running" {
+  run_as_written()
+  sim.set_max_delay(0ms)  // This times the program's wait, and not the disk.
+  Env.arguments = ["route.json"]
+  typed_at = each(1010ms, 1510ms)
+  Stdin.after(typed_at, rename)
+  Stdin.after(3s, "q")
+  (code, saved) = tasks.all(
+    () => main(),
+    () => {
+      _ = tasks.sleep(typed_at + 500ms)
+      first_saved_stop()
+    },
+  )
+
+  expect code == 0 and saved == "Ferry"
 }
 
 test "a route that can't be saved is reported, and printed at the end" {

@@ -343,6 +343,13 @@ test "w adjusts the thresholds, which stay in range" {
   expect desk.app.dialog is none and desk.app.selected_stop == 0
 }
 
+test "a threshold can be lowered, and the policy lasts into the next day" {
+  var desk = Desk.new()
+  desk.press("hw{left.repeat(20)}{down}{left}wrn")
+  policy = desk.app.policy
+  expect (policy.max_hold, policy.crowded_at) == (10, 55) and policy.marks[0].holds
+}
+
 test "she's told if the results come partly from an earlier policy" {
   var desk = Desk.new()
   desk.press("h")
@@ -419,6 +426,30 @@ test "a turning point that becomes the end of the line is dropped, and she's tol
   desk.press("{right}t{left}4x")
   expect not desk.app.policy.marks[0].turns
   expect desk.screen().contains("no longer turn early at Elm Park")
+}
+
+test "a new stop has no marks, and those after it keep theirs" {
+  var desk = Desk.new()
+  desk.press("{right}h{left}4a\r\r\r\r")
+  expect desk.app.route().stops[2].name == "Elm Park"
+  expect desk.app.policy.marks[..4].map(marks => marks.holds) == [false, false, true, false]
+}
+
+test "a new stop can make a turning point the end of the line too" {
+  var desk = Desk.new()
+  desk.press("{right.repeat(5)}t{left}4a\r\r\r\r")
+  expect not desk.app.policy.marks.any(marks => marks.turns)
+  expect desk.screen().contains("no longer turn early at Mill Lane")
+}
+
+test "after an edit is undone, the day has the same people as before" {
+  var edited = Desk.new(), untouched = Desk.new()
+  edited.press("{left}4a\r\r\r\ru1")
+  expect edited.app.selected_stop == 11
+  edited.press("4\rQuay\r1")  // Nor does a stop's name matter.
+  edited.watch(20)
+  untouched.watch(20)
+  expect edited.app.experiment.yours.trips == untouched.app.experiment.yours.trips
 }
 
 test "the last two stops can't be removed" {
