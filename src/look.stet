@@ -81,3 +81,5 @@ pub fn hints(keys: [(Str, Str)]) {
 
 expect span(725) == "12:05" and span(7500) == "2h05" and span(400_000) == "111h"
 expect change(-61) == "-1:01" and change(5) == "+0:05" and average(119, 2) == "1:00"
+expect count(99_999) == "99999" and count(1_036_800) == "1036k"
+expect for_change(1) == loss and for_change(-1) == gain and for_change(0) == muted

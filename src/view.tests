@@ -48,6 +48,23 @@ test "the buses bunch while she watches, unless she holds them" {
   expect baseline.contains("buses at once") and not yours.contains("at once")
 }
 
+// The lines that are drawn under each copy's title, after two hours with these keys pressed.
+fn drawings(keys: Str) -> (Text, Text) {
+  var desk = Desk.new()
+  desk.press("{keys}+++")
+  desk.watch(24)
+  screen = desk.screen()
+  (yours, some(baseline)) = screen.cut_text("Left alone") else panic("both copies are shown")
+  (yours.lines()[2..11].join("\n"), baseline.lines()[1..10].join("\n"))
+}
+
+test "on the loops and the chart, a policy changes only the top drawing" {
+  screen = each("1", "5")
+  (top, bottom) = drawings(screen)
+  (changed_top, changed_bottom) = drawings("{screen}HST")
+  expect top == bottom and changed_bottom == bottom and changed_top != top
+}
+
 test "a hold is announced" {
   var desk = Desk.new()
   desk.press("H")
