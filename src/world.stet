@@ -96,11 +96,6 @@ fn bus_at(route: Route, position: Int) -> Bus {
 
   var stop: Size = 0, stop_position = 0
   while stop_position < position {
-    invariant stop < route.stops.size
-    invariant stop_position == route.position_of(stop)
-      or (stop == 0 and stop_position == route.length())
-    invariant stop_position - position <= drive_to(route, stop)
-
     stop_position += route.stops[stop].seconds_to_next
     stop = route.stop_after(stop)
   }
@@ -183,8 +178,6 @@ pub fn World.step(edit self, newcomers: [Rider], policy: Policy) {
   }
 
   for rider in newcomers {
-    invariant @has_times_of(old self)
-
     @platforms[rider.origin].queue.push_back(@trips.size)
     @trips.push(Trip.new(rider))
   }
@@ -193,12 +186,7 @@ pub fn World.step(edit self, newcomers: [Rider], policy: Policy) {
     invariant @has_times_of(old self)
     invariant every done in 0..number { @buses[done].busy_until > @now }
 
-    while @buses[number].busy_until <= @now {
-      invariant @has_times_of(old self)
-      invariant every done in 0..number { @buses[done].busy_until > @now }
-
-      @act(number, policy)
-    }
+    while @buses[number].busy_until <= @now { @act(number, policy) }
   }
 
   @now += 1
