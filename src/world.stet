@@ -169,6 +169,9 @@ pub fn World.step(edit self, newcomers: [Rider], policy: Policy) {
   claim @now == old @now + 1
   claim @route == old @route
 
+  // Each bus acts under the policy that was given.
+  claim before World.act(_, _, used) { used == policy }
+
   // The second counts as waiting for everyone in a queue, and as riding for everyone on a bus.
   claim every person, trip in @trips {
     trip.waiting_time(@now)
@@ -205,6 +208,15 @@ fn World.act(edit self, number: Size, policy: Policy) {
       and @buses[number].reaches_stop_at == @now + @route.service.seconds_to_turn
   } else {
     @true_position(@buses[number]) == (old self).true_position(before)
+  }
+
+  // It leaves a stop for the next one, and keeps its time of arrival until it does.
+  claim if @buses[number].activity is :driving | :skipping {
+    @buses[number].stop == @route.stop_after(before.stop)
+  }
+
+  claim if not is_moving(@buses[number]) {
+    @buses[number].stop == before.stop and @buses[number].reaches_stop_at == before.reaches_stop_at
   }
 
   // People only move between this bus and the stop where it stands, and keep their time so far.
@@ -273,6 +285,12 @@ fn World.act(edit self, number: Size, policy: Policy) {
     } else {
       platform.was_passed_over == (old @platforms)[stop].was_passed_over
     }
+  }
+
+  // A bus that's picking up takes someone whenever it has room and anyone is waiting.
+  claim if before.activity is :loading | :holding(_) and not (old self).is_ready(before) {
+    @buses[number].cabin.riders.size > before.cabin.riders.size
+      and @buses[number].activity == before.activity
   }
 
   // A bus that's ready to leave is held just when the rule says, and otherwise drives on.
