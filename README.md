@@ -53,18 +53,36 @@ You can also write a route's file yourself. `draw` is a stop's popularity as a d
     }
 
 ## What's proved
-- Both copies always show the same time, and have had the same passengers at the same times.
-- A person's waiting and riding add up to every second since they turned up. Getting off stops their clock only at their own stop, and anywhere else they're waiting again.
-- A bus that's ready to leave is held exactly when it's at a holding point, the nearest bus ahead is closer than the nearest behind, and its hold is under the limit. Working out where the buses are, and when a hold began, is only tested.
-- A bus starts a turn only at a turning point, with another bus within the turning gap behind it and none within that gap across the street. Any bus that's putting people off counts as if it began crossing at that moment. Working out where the buses and stops really are, and which stop faces which, is only tested.
+**The two copies**
+- They always show the same time, and have had the same passengers at the same times.
+- No policy touches the second copy, or who turns up. Both follow from the route, the day's number and the time. A policy can only make the day end later.
+- While the policy is just as it started, the copies are identical.
+
+**People**
+- Everyone who has turned up is in exactly one queue, on exactly one bus, or has arrived. They only move between a bus and the stop where it stands, and only arrive at their own stop. The day isn't over until all have.
+- Each second in a queue counts as waiting and each second on a bus as riding, even for someone left behind or put off.
+- A bus takes people from the front of the queue, and each takes the route's time to get on or off. No bus has more people on it than the route's capacity.
+
+**Buses**
+- They start evenly spaced, and go from stop to stop in the route's driving times. None jumps, except that one which begins crossing the street then counts as the turning time short of the facing stop.
+- A bus that's ready to leave is held exactly when it's at a holding point, the nearest bus ahead is closer than the nearest behind, and its hold is under the limit. A hold is timed from when the bus was first ready. Past the limit, it stays only while people are boarding.
+- After its drop-offs, a bus starts a turn exactly when it's at a turning point, the last bus there didn't skip or turn, another is within the turning gap behind it, and none is within that gap across the street. Any bus that's putting people off counts as if it began crossing at that moment.
+- No change of policy or of the gaps calls off a turn that has begun. A bus picks up where it rejoins, and doesn't decide again there.
 - Two buses are never putting people off to turn at the same stop at once.
-- No bus has more people on it than its capacity.
-- The comparison counts everyone once, and each stop's total times are those of the people who began there. The overall count of those worse off, and each stop's list of them, have exactly the people whose trips are longer.
+- A bus that doesn't turn skips exactly when it's at a skipping point, it's crowded after its drop-offs, and the last bus there didn't skip or turn.
+
+**The comparison**
+- It counts everyone once, and each stop's total times are those of the people who began there.
+- Overall and at each stop, those worse off are exactly the people whose trips are longer, and those better off the ones whose trips are shorter. Their total seconds are right too, and so is how many changed by 5 minutes or more.
+- Each stop's list has everyone who is worse off, once, with the worst first, and nobody else.
+
+The proofs are about steps that finish. They don't show that a day ends, or that the program can't crash.
 
 ## What's only tested
-- Everyone gets to their stop under any policy, with the waiting and riding times that a second-by-second count gives.
-- With no changes the copies stay identical, and a policy never affects the second copy.
-- A bus does turn when the rule allows it, and finishes a turn that it has begun.
-- When buses skip, how many people turn up, the averages, the screens, and editing and saving a route.
+- Everyone does get to their stop in the end, under any policy.
+- The policy that you set with the keys is the one that your copy runs, and changing only its thresholds leaves the copies identical.
+- The screens. The proofs stop at the totals and the lists, so handing the comparison the two copies the right way round, the averages, and every row, sentence and drawing are only tested. So are the overall waiting and riding times.
+- Who counts as left behind or put off, how long each person was held, and that people join the back of the right queue.
+- How many people turn up, and editing and saving a route.
 
 Numbers that are typed or read from a file are checked against their ranges as they come in. Indexes and sums are checked at run time.

@@ -153,7 +153,7 @@ pub fn worse_off(yours: [Trip], baseline: [Trip], stop: Size, now: Size) -> List
   }
 
   // Nobody is listed twice, and whoever lost more comes first.
-  claim every index in result { result.count_of(index) == 1 }
+  claim every index in result { index < yours.size and result.count_of(index) == 1 }
   claim every row in 1..result.size {
     (above, below) = (result[row - 1], result[row])
     elapsed(yours[above], now) - elapsed(baseline[above], now)
