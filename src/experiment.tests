@@ -79,6 +79,14 @@ test "a turn is finished even if a bus across the street has come close in the m
   expect crossing?.behind == 45
 }
 
+test "at a holding point, D stays when C pulls away" {
+  var policy = Policy.unchanged(sample())
+  policy.toggle(:hold, 2)
+  buses = run(policy, 1, 2351).yours.buses
+  expect (buses[2].stop, buses[2].reaches_stop_at) == (3, 2350 + 80)
+  expect buses[3].stop == 2 and buses[3].activity is :holding(_)
+}
+
 // Small, crowded routes, on which buses often tie and fill up.
 type Few = Int where 1 <= it <= 6
 type Brief = Int where 1 <= it <= 60

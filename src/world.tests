@@ -206,6 +206,32 @@ test "for holding, a bus that's putting people off is where it really is" {
   expect decision(holding_at(3, 90), 3, 2, :emptying) == :driving
 }
 
+// Both buses are at stop 1, and both are free to move on at time 10. The leader got there first,
+// and has nobody left to pick up. Returns what the other does next.
+fn follower_activity(leader: Size, activity: Activity, policy: Policy) -> Activity {
+  first = Bus {
+    cabin: Cabin.new(10),
+    activity: :loading,
+    stop: 1,
+    reaches_stop_at: 0,
+    busy_until: 10,
+  }
+
+  second = Bus { ..first, activity, reaches_stop_at: 5 }
+  buses: List<Bus> = if leader == 0 { [first, second] } else { [second, first] }
+  var world = World { ..World.new(hexagon(2, 10)), now: 10, buses }
+  world.step([], policy)
+  world.buses[1 - leader].activity
+}
+
+test "a bus is held when the one in front pulls away in the same second" {
+  expect follower_activity(each(0, 1), :loading, holding_at(1, 90)) == :holding(10)
+}
+
+test "a bus doesn't turn because the one in front pulls away in the same second" {
+  expect follower_activity(each(0, 1), :unloading, turning_at(1, 60)) == :driving
+}
+
 test "each full bus leaves behind those who have come since the last one" {
   var world = run(hexagon(2, 1), crowd(2, 0, 1), 100)
   world.step([Rider { origin: 0, destination: 1, appeared: 100 }], no_changes)
