@@ -302,6 +302,14 @@ fn World.act(edit self, number: Size, policy: Policy) {
     }
   }
 
+  // A holding point splits a bunch. Short of the limit, its last bus doesn't drive off with the
+  // rest.
+  claim if (old self).is_ready(before)
+      and (old self).is_last_of_bunch(number)
+      and policy.marks[before.stop].holds {
+    @buses[number].activity is :holding(_) or @now - hold_start(before, @now) >= policy.max_hold
+  }
+
   // A hold is timed from when the bus was first ready to leave, whoever has boarded since.
   claim if @buses[number].activity is :holding(since) {
     since == hold_start(before, @now)

@@ -130,13 +130,20 @@ spec fn World.driving_time(self, from: Int, to: Int) -> Int {
   if from <= to { to - from } else { to - from + @length }
 }
 
-// Of two buses in one place, the one that came later is behind.
+// Whether one bus is behind another that's in the same place. Each is given by when it reaches its
+// stop, and its number. One that's on its way to a stop has left this place, so it's in front of
+// one that hasn't. Otherwise the one that came later is behind.
+spec fn World.is_tucked_behind(self, follower: (Int, Int), leader: (Int, Int)) -> Bool {
+  if (follower.0 > @now) != (leader.0 > @now) { leader.0 > @now } else { follower > leader }
+}
+
 spec fn World.has_bus_behind(self, number: Size, gap: Int) -> Bool {
   here = @counted_position(@buses[number])
   any other, bus in @buses {
     behind = @driving_time(@counted_position(bus), here)
-    came_later = (@counted_arrival(bus), other) > (@counted_arrival(@buses[number]), number)
-    if behind == 0 { came_later } else { behind <= gap }
+    is_tucked =
+      @is_tucked_behind((@counted_arrival(bus), other), (@counted_arrival(@buses[number]), number))
+    if behind == 0 { is_tucked } else { behind <= gap }
   }
 }
 
@@ -172,13 +179,15 @@ spec fn hold_start(bus: Bus, now: Int) -> Int {
   if bus.activity is :holding(since) { since } else { now }
 }
 
-// How far one bus is behind another. Of two in one place, the first to arrive is a lap behind the
-// second.
+// How far one bus is behind another. Of two in one place, the one in front is a lap behind the
+// other.
 spec fn World.gap_between(self, follower: Int, leader: Int) -> Int {
   gap = @driving_time(@true_position(@buses[follower]), @true_position(@buses[leader]))
-  came_later =
-    (@buses[follower].reaches_stop_at, follower) > (@buses[leader].reaches_stop_at, leader)
-  if gap == 0 and not came_later { @length } else { gap }
+  is_tucked = @is_tucked_behind(
+    (@buses[follower].reaches_stop_at, follower),
+    (@buses[leader].reaches_stop_at, leader),
+  )
+  if gap == 0 and not is_tucked { @length } else { gap }
 }
 
 // Whether some bus ahead is nearer than every bus behind.
@@ -194,4 +203,15 @@ spec fn World.may_hold(self, number: Size, since: Int, policy: Policy) -> Bool {
   policy.marks[@buses[number].stop].holds
     and @is_nearer_bus_ahead(number)
     and @now - since < policy.max_hold
+}
+
+// Whether a bus has had company where it stands, all of which is just driving off.
+spec fn World.is_last_of_bunch(self, number: Size) -> Bool {
+  here = @true_position(@buses[number])
+  (any other, bus in @buses { other != number and @true_position(bus) == here })
+    and every other, bus in @buses {
+      if other != number and @true_position(bus) == here {
+        is_moving(bus) and bus.busy_until > @now
+      }
+    }
 }
