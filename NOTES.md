@@ -25,7 +25,7 @@ And the rest:
 - People turn up at random at a steady rate, and a given day on a given route always brings the same ones. Driving times never vary.
 - A day starts with empty stops and empty, evenly spaced buses. After its last hour nobody else turns up, and it ends when both copies have delivered everyone.
 - People get off first, and then board one at a time in the order that they joined the queue. Someone who is put off joins the back.
-- Buses may overtake, and several may load at one stop together. Of two in one place, the first to arrive is ahead.
+- Buses may overtake, and several may load at one stop together. Of two at one stop, the first to arrive is ahead. One that pulls away is ahead from that very second.
 - Time aboard counts as riding, even at a stop or in a hold. A trip that isn't over counts with its time so far.
 - People may board a held bus. At the hold's limit, it finishes boarding before it leaves.
 - Crowding is judged after the drop-offs.

@@ -66,6 +66,7 @@ You can also write a route's file yourself. `draw` is a stop's popularity as a d
 **Buses**
 - They start evenly spaced, and go from stop to stop in the route's driving times. None jumps, except that one which begins crossing the street then counts as the turning time short of the facing stop.
 - A bus that's ready to leave is held exactly when it's at a holding point, the nearest bus ahead is closer than the nearest behind, and its hold is under the limit. A hold is timed from when the bus was first ready. Past the limit, it stays only while people are boarding.
+- A holding point splits a bunch: a bus that's ready in the second that the others there have pulled away is held, unless it has reached the limit.
 - After its drop-offs, a bus starts a turn exactly when it's at a turning point, the last bus there didn't skip or turn, another is within the turning gap behind it, and none is within that gap across the street. Any bus that's putting people off counts as if it began crossing at that moment.
 - No change of policy or of the gaps calls off a turn that has begun. A bus picks up where it rejoins, and doesn't decide again there.
 - Two buses are never putting people off to turn at the same stop at once.

@@ -53,6 +53,8 @@ pub fn Bus.head_for(edit self, stop: Size, arrival: Size, activity: Activity) {
 
 pub fn Bus.seconds_from_stop(self, now: Size) -> Size { max(@reaches_stop_at - now, 0) }
 
+pub fn Bus.is_at_stop(self, now: Size) -> Bool { @reaches_stop_at <= now }
+
 // What the policy is having it do, if anything.
 pub fn Bus.measure(self) -> Measure? {
   match @activity {

@@ -1,8 +1,14 @@
 // The gaps around a bus. They come from where the buses are now, and not from a timetable or their
 // numbers, so they stay right when one overtakes or turns early.
 
-// Where a bus is on the loop. Of two in one place, the first to reach the stop is in front.
-pub data Spot { position: Int, reaches_stop_at: Int }
+// Where a bus is on the loop.
+pub data Spot { position: Int, is_at_stop: Bool, reaches_stop_at: Int }
+
+// Of buses in one place, the lowest is in front. That's one that is just pulling away, and then the
+// first to have reached the stop.
+fn rank(spots: [Spot], bus: Size) -> (Bool, Int, Size) {
+  (spots[bus].is_at_stop, spots[bus].reaches_stop_at, bus)
+}
 
 // Both are in seconds of driving.
 pub data Gaps { ahead: Int, behind: Int }
@@ -18,7 +24,7 @@ fn distance(spots: [Spot], from: Size, to: Size, length: Int) -> Int {
   }
 
   difference = spots[to].position - spots[from].position
-  is_in_front = (spots[to].reaches_stop_at, to) < (spots[from].reaches_stop_at, from)
+  is_in_front = rank(spots, to) < rank(spots, from)
   if difference > 0 or (difference == 0 and is_in_front) { difference } else { difference + length }
 }
 
@@ -46,10 +52,7 @@ pub fn leaders_first(spots: [Spot], length: Int) -> List<Size> {
   buses: List<Size> = List.filled_by(spots.size, bus => bus)
   leader = buses.max_by(bus => around(spots, bus, length).ahead) else return []
   buses.sorted_by(
-    bus => (
-      if bus == leader { 0 } else { distance(spots, bus, leader, length) },
-      spots[bus].reaches_stop_at,
-    )
+    bus => (if bus == leader { 0 } else { distance(spots, bus, leader, length) }, rank(spots, bus))
   )
 }
 

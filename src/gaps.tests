@@ -4,7 +4,9 @@ fn all_gaps(spots: [Spot], length: Int) -> List<(Int, Int)> {
     .map(gaps => (gaps.ahead, gaps.behind))
 }
 
-fn at(position: Int, reaches_stop_at: Int = 0) -> Spot { Spot { position, reaches_stop_at } }
+fn at(position: Int, reaches_stop_at: Int = 0) -> Spot {
+  Spot { position, is_at_stop: true, reaches_stop_at }
+}
 
 test "gaps follow the road, whatever order the buses are numbered in" {
   expect all_gaps([at(500), at(20), at(120)], 600) == [(120, 380), (100, 120), (380, 100)]
@@ -14,6 +16,11 @@ test "a lone bus has a lap either side" { expect all_gaps([at(70)], 600) == [(60
 
 test "of buses at one stop, the first to arrive leads" {
   expect all_gaps([at(100, 9), at(100, 5), at(100, 7)], 600) == [(0, 600), (600, 0), (0, 0)]
+}
+
+test "a bus that's pulling away leads those that are still at the stop" {
+  spots = [at(100, 5), Spot { position: 100, is_at_stop: false, reaches_stop_at: 99 }]
+  expect all_gaps(spots, 600) == [(0, 600), (600, 0)] and leaders_first(spots, 600) == [1, 0]
 }
 
 // With so few values, most buses tie with another.

@@ -118,7 +118,11 @@ pub fn World.position_of(self, bus: Bus) -> Int {
 }
 
 fn World.spot_of(self, bus: Bus) -> Spot {
-  Spot { position: @position_of(bus), reaches_stop_at: bus.reaches_stop_at }
+  Spot {
+    position: @position_of(bus),
+    is_at_stop: bus.is_at_stop(@now),
+    reaches_stop_at: bus.reaches_stop_at,
+  }
 }
 
 pub fn World.spots(self) -> List<Spot> { @buses.map(bus => @spot_of(bus)) }
@@ -131,6 +135,7 @@ pub fn World.gaps_around(self, number: Size) -> Gaps {
   spots = @spots()
   prove every other, bus in @buses {
     spots[other].position == @true_position(bus)
+      and spots[other].is_at_stop == (bus.reaches_stop_at <= @now)
       and spots[other].reaches_stop_at == bus.reaches_stop_at
   }
 
@@ -154,6 +159,7 @@ fn World.crossing_spot(self, bus: Bus) -> Spot {
   seconds = @route.service.seconds_to_turn
   Spot {
     position: (@stop_positions[facing] - seconds).floor_mod(@length),
+    is_at_stop: false,
     reaches_stop_at: @now + seconds,
   }
 }
@@ -374,6 +380,7 @@ fn World.should_turn(self, number: Size, policy: Policy) -> Bool {
     @buses.map(bus => if bus.activity is :emptying { @crossing_spot(bus) } else { @spot_of(bus) })
   prove every other, bus in @buses {
     spots[other].position == @counted_position(bus)
+      and spots[other].is_at_stop == (@counted_arrival(bus) <= @now)
       and spots[other].reaches_stop_at == @counted_arrival(bus)
   }
 
