@@ -264,3 +264,22 @@ test "nobody is left behind while another bus at the stop may pick them up" {
 
   for activity in [Activity.driving, :skipping, :turning] { expect is_left_behind(activity) }
 }
+
+test "nobody is left behind if a bus that picks them up arrives in the same second" {
+  full = each(0, 1)
+  leaving = Bus {
+    cabin: Cabin.new(1),
+    activity: :loading,
+    stop: 1,
+    reaches_stop_at: 0,
+    busy_until: 0,
+  }
+
+  arriving = Bus { ..leaving, activity: :driving, reaches_stop_at: 3, busy_until: 3 }
+  buses: List<Bus> = if full == 0 { [leaving, arriving] } else { [arriving, leaving] }
+  var world = World { ..World.new(hexagon(2, 1)), buses }
+  world.step(crowd(2, 1, 2), no_changes)
+  world.run_until(4, no_changes)
+  expect world.buses[full].activity is :driving and world.trips[1].place == :on_bus(1 - full)
+  expect not world.trips[1].was_left_behind
+}
