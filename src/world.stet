@@ -299,6 +299,16 @@ fn World.act(edit self, number: Size, policy: Policy) {
       and @buses[number].activity == before.activity
   }
 
+  // Someone is only marked as left behind when a bus pulls away from where they wait, and no other
+  // that might pick them up has got there.
+  claim every person, trip in @trips {
+    if trip.was_left_behind and not (old @trips)[person].was_left_behind {
+      trip.place == :waiting_at(before.stop)
+        and @buses[number].reaches_stop_at > @now
+        and @has_no_pickup_at(before.stop)
+    }
+  }
+
   // A bus that's ready to leave is held just when the rule says, and otherwise drives on.
   claim if (old self).is_ready(before) {
     if (old self).may_hold(number, hold_start(before, @now), policy) {

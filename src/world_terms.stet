@@ -215,3 +215,10 @@ spec fn World.is_last_of_bunch(self, number: Size) -> Bool {
       }
     }
 }
+
+// Whether every bus that has got to this stop is putting people off to turn.
+spec fn World.has_no_pickup_at(self, stop: Size) -> Bool {
+  every bus in @buses {
+    if bus.stop == stop and bus.reaches_stop_at <= @now { bus.activity is :emptying }
+  }
+}
