@@ -34,7 +34,7 @@ And the rest:
 - A turn that has begun is finished, however close other buses have come since.
 - At a stop with several measures, turning comes before skipping, and a bus that does either isn't held there.
 - After a bus skips or turns at a stop, the next one there does neither.
-- Someone is "left behind" if a full, skipping or turning bus pulls away while they wait, and no other is at the stop, apart from one that's putting people off to turn.
+- Someone is "left behind" if a full, skipping or turning bus pulls away while they wait, and no other is at the stop, apart from one that's putting people off to turn. One that arrives in that second is at the stop.
 - A change of policy takes effect at once, though a turn that has begun is finished. The screen says when the results mix two policies.
 - An edit to the route restarts the day, and is saved within half a second. The clock stands still on the route's screen. A turning point that an edit leaves at the end of the line is dropped.
 - Clearing the route clears its holding, skipping and turning points too. Undoing that, or the adding or removing of a stop, puts those points back as they were. Undoing an edit to a field leaves them alone.

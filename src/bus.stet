@@ -65,7 +65,8 @@ pub fn Bus.measure(self) -> Measure? {
   }
 }
 
-// Whether it's at this stop, and may yet pick someone up.
-pub fn Bus.is_serving(self, stop: Size) -> Bool {
-  @stop == stop and @activity is :unloading | :loading | :holding(_)
+// Whether it's at this stop, and may yet pick someone up. One that has only just got there counts,
+// even if it has yet to act in this second.
+pub fn Bus.is_serving(self, stop: Size, now: Size) -> Bool {
+  @stop == stop and @is_at_stop(now) and @activity is not :emptying
 }

@@ -483,7 +483,7 @@ fn World.turn(edit self, number: Size) {
 
 // Call this when a bus has pulled away from a stop.
 fn World.note_left_behind(edit self, stop: Size) {
-  if @buses.any(bus => bus.is_serving(stop)) { return }
+  if @buses.any(bus => bus.is_serving(stop, @now)) { return }
   edit platform = @platforms[stop]
   for place in platform.noted..platform.queue.size {
     @trips[platform.queue[place]].was_left_behind = true
