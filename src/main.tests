@@ -94,6 +94,24 @@ test "a route that can't be saved is reported, and printed at the end" {
   expect Stdout.out.contains("Not saved") and Stdout.out.contains(`"name": "Ferry"`)
 }
 
+test "an edit doesn't overwrite what was put in the file meanwhile" {
+  run_as_written()
+  Env.arguments = ["route.json"]
+  theirs = route_file.to_json(route.sample()).replace("Station", "Quay")
+  Stdin.after(2s, rename)
+  Stdin.after(4s, "q")
+  (code, _) = tasks.all(
+    () => main(),
+    () => {
+      _ = tasks.sleep(1s)
+      io.save("route.json", theirs)
+    },
+  )
+
+  expect io.read_text("route.json") == theirs and code == 1
+  expect Stdout.out.contains("Not saved") and Stdout.out.contains(`"name": "Ferry"`)
+}
+
 test "a file that isn't a valid route is refused, and left alone" {
   valid = route_file.to_json(route.sample())
   (text, complaint) = each(
