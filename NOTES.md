@@ -37,6 +37,7 @@ And the rest:
 - Someone is "left behind" if a full, skipping or turning bus pulls away while they wait, and no other is at the stop, apart from one that's putting people off to turn. One that arrives in that second is at the stop.
 - A change of policy takes effect at once, though a turn that has begun is finished. The screen says when the results mix two policies.
 - An edit to the route restarts the day, and is saved within half a second. The clock stands still on the route's screen. A turning point that an edit leaves at the end of the line is dropped.
+- The file is only read at the start. If an editor or another window changes it after that, it's left alone: the screen says that edits here aren't saved, and the route is printed on quitting. A file that has been removed is written again.
 - Clearing the route clears its holding, skipping and turning points too. Undoing that, or the adding or removing of a stop, puts those points back as they were. Undoing an edit to a field leaves them alone.
 - A route has two stops or more, up to 3,600 people an hour at each, draws of 1 to 999, up to 99 buses for up to 999 people each, times of 1 to 3,600 seconds and a day of up to 24 hours.
 - The speed that's shown is the one asked for. A day with millions of trips runs slower.

@@ -3,7 +3,7 @@ import io
 import json
 import ./route { Route }
 
-// `saved` is the route that the file holds.
+// `saved` is the route that the file held when this run last read or wrote it.
 pub type RouteFile { path: Path, pub readonly saved: Route }
 
 // A missing file is created, with the sample route in it. An unknown field is refused, because it's
@@ -17,9 +17,24 @@ pub fn RouteFile.open(path: Path) -> RouteFile {
   RouteFile { path, saved: json.decode_strict<Route>(bytes) }
 }
 
+pub type ChangedElsewhere {}
+
+pub ChangedElsewhere is Shown {
+  fn text(self) -> LogLine { "the file was changed outside this window" }
+}
+
+// Fails rather than replace what an editor or another window has put in the file.
 pub fn RouteFile.save_changes(edit self, current: Route) {
   if current == @saved { return }
-  io.save(@path, to_json(current))
+  io.update(@path, contents => {
+    if contents is some(bytes) {
+      held = json.decode_strict<Route>(bytes) catch _ { fail ChangedElsewhere {} }
+      if held != @saved and held != current { fail ChangedElsewhere {} }
+    }
+
+    to_json(current).into_bytes()
+  })
+
   @saved = current
 }
 
