@@ -378,6 +378,16 @@ test "she's told if the results come partly from an earlier policy" {
   expect not desk.screen().contains("changed at")
 }
 
+test "she isn't told of a change if her key changed nothing" {
+  // The hold is at its shortest already, and a route of two stops has nowhere to turn.
+  (setup, keys) = each(("w{left.repeat(20)}w", "w{left}w"), (copy "4c1", copy "T"))
+  var desk = Desk.new()
+  desk.press(setup)
+  desk.watch(10)
+  desk.press(keys)
+  expect not desk.screen().contains("changed at")
+}
+
 test "the help fits the screen" {
   var desk = Desk.new()
   desk.press("?")
