@@ -78,23 +78,27 @@ pub fn App.select_previous(edit self) { @selected_stop = @route().stop_before(@s
 
 pub fn App.toggle(edit self, measure: Measure) {
   if measure.suits(@route(), @selected_stop) {
-    @policy.toggle(measure, @selected_stop)
-    @note_policy_change()
+    var changed = copy @policy
+    changed.toggle(measure, @selected_stop)
+    @change_policy(changed)
   } else {
     @warning = "Every bus turns here already: it's the end of the line."
   }
 }
 
 pub fn App.toggle_everywhere(edit self, measure: Measure) {
-  @policy.toggle_everywhere(measure, @route())
-  @note_policy_change()
+  var changed = copy @policy
+  changed.toggle_everywhere(measure, @route())
+  @change_policy(changed)
 }
 
 pub fn App.adjust(edit self, measure: Measure, steps: Int) {
-  @policy.adjust(measure, steps)
-  @note_policy_change()
+  var changed = copy @policy
+  changed.adjust(measure, steps)
+  @change_policy(changed)
 }
 
-fn App.note_policy_change(edit self) {
-  if @experiment.now() > 0 { @policy_changed_at = @experiment.now() }
+fn App.change_policy(edit self, take changed: Policy) {
+  if changed != @policy and @experiment.now() > 0 { @policy_changed_at = @experiment.now() }
+  @policy = changed
 }
