@@ -1,7 +1,10 @@
 # Notes
 
 ## Open questions
+- **Should a crossing bus be the one that's close behind, at a stop that it won't come to?** Today it can be, since it counts as short of where it rejoins by the seconds that it has left. If turning takes longer than the drive between two stops, that puts it behind the earlier one. On the sample route with 180 seconds to turn, and turns at Station and Town Hall, C puts 48 people off at Station at 1h05 on day 1, because A is crossing to Market. The next bus comes 7:47 later. The alternative is to count a crossing bus only from the stop where it rejoins.
 - **Can a bus that's about to cross to this side be the one that's close behind?** It's taken that it can. One that's putting people off at the facing stop counts as the turning time behind this stop, just as it will once it's crossing. "It can't be the bus that's close behind" is read as being about the side that it's leaving. The ticket's seven cases come out the same either way.
+- **Should "left behind" be shown for both copies?** Today it's only given for the planner's, and includes people whom a full bus would have left anyway. Skipping everywhere on day 1 shows 1,317, and doesn't say that 301 are left behind with no policy.
+- **Should clearing the route ask first?** Today `c` clears it at once, and that's saved. `u` brings it back, but not after quitting.
 
 ## Rules that must always hold
 1. Both copies get exactly the same passengers at the same times.

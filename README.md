@@ -40,7 +40,9 @@ For a first try, press `H` to hold at every stop, `r` to start the day again and
 
 The turning gap is only checked when a bus decides to turn. Other buses keep moving while it puts people off and crosses, and a turn that has begun is always finished, so it can rejoin closer to one of them than the turning gap. On day 3 of the sample route, with a turn at Library and a gap of 1:00, D begins crossing at 1h05 with a bus 45 seconds behind it on the other side.
 
-You can also write a route's file yourself. `draw` is a stop's popularity as a destination, and anything in `service` may be left out.
+A crossing bus counts as being short of the stop where it rejoins, by the seconds that it has left. So if turning takes longer than the drive between two stops, it can count as close behind at a stop that it won't come to, and people put off there may have a long wait.
+
+You can also write a route's file yourself. `draw` is a stop's popularity as a destination, and anything in `service` may be left out. If you change the file while the program is running, quit and start again: it won't read your changes, or save over them.
 
     {
       "stops": [
