@@ -79,6 +79,27 @@ test "a turn is finished even if a bus across the street has come close in the m
   expect crossing?.behind == 45
 }
 
+test "C doesn't turn at Station at 1h05, when A is crossing to the stop after" {
+  var wide = sample()
+  wide.service.seconds_to_turn = 180
+  var policy = Policy.unchanged(wide)
+  policy.toggle(:turn, 2)
+  policy.toggle(:turn, 9)
+  var experiment = Experiment.new(wide, 1), turns = List<Text>()
+  while turns.size < 3 and not experiment.is_over() {
+    time = look.clock(experiment.now())
+    measures = experiment.yours.buses.map(bus => bus.measure())
+    experiment.advance(1, policy)
+    for number, bus in experiment.yours.buses {
+      if bus.measure() == :turn and measures[number] != :turn {
+        turns.push("{"ABCDEF".char_list()[number]} {wide.stops[bus.stop].name} {time}")
+      }
+    }
+  }
+
+  expect turns == ["D Station 0h37", "A Town Hall 1h04", "E Station 1h13"]
+}
+
 test "at a holding point, D stays when C pulls away" {
   var policy = Policy.unchanged(sample())
   policy.toggle(:hold, 2)

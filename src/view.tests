@@ -1,3 +1,4 @@
+import ./fields { ServiceField }
 import ./route { Stop, sample }
 import ./trip { Trip }
 
@@ -34,6 +35,7 @@ fn Desk.watch_for(edit self, measure: Measure) {
   }
 }
 
+const up = "\x1b[A"
 const down = "\x1b[B"
 const right = "\x1b[C"
 const left = "\x1b[D"
@@ -207,6 +209,37 @@ test "the figures for turns at Market and Library, with a turning gap of 1:30" {
 test "the figures for turning everywhere, and holding at Station" {
   expect figures_after("T{right}{right}h")
     == "3906 | 7:25 3:08 | 11:19 12:24 | 2266 1314 2:52 | 510 524"
+}
+
+// The keys that type a number into one of the service's fields, from the first of them.
+fn set_service(field: ServiceField, number: Int) -> Text {
+  "4{right.repeat(4)}{down.repeat(Int(field))}\r{number}\r{up.repeat(Int(field))}1"
+}
+
+test "the figures for turns at Station and Town Hall, which take 3 minutes" {
+  expect figures_after("{set_service(:turn, 180)}{right.repeat(2)}t{right.repeat(7)}t")
+    == "3906 | 7:25 5:36 | 11:19 12:00 | 2337 863 9:00 | 1079 255"
+}
+
+test "the figures for turns everywhere, which take 3 minutes, and holding at College" {
+  expect figures_after("{set_service(:turn, 180)}T{right.repeat(8)}h")
+    == "3906 | 7:25 3:16 | 11:19 12:24 | 2410 1368 3:28 | 651 478"
+}
+
+test "the figures for turns that take more than a lap" {
+  expect figures_after("{set_service(:turn, 1100)}T")
+    == "3906 | 7:25 5:05 | 11:19 12:25 | 1811 1632 4:56 | 1010 493"
+}
+
+test "the figures for a day on which a crossing bus is rightly close behind" {
+  expect figures_after("{set_service(:turn, 240)}T")
+    == "3906 | 7:25 4:04 | 11:19 12:25 | 2081 1404 4:03 | 854 613"
+}
+
+test "the figures for a day on which a bus that's about to cross is rightly close behind" {
+  service = set_service(:turn, 20) + set_service(:alight, 5)
+  expect figures_after("{service}Tw{down}{down}{left.repeat(4)}w")
+    == "3906 | 12:16 9:53 | 15:02 16:24 | 1905 1491 11:32 | 1781 406"
 }
 
 test "the figures for days without a turn" {

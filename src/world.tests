@@ -186,6 +186,49 @@ test "a bus that's putting people off at the facing stop is the turning time beh
   expect decision(turning_at(2, 45), 2, 4, :loading) == :driving
 }
 
+test "a bus that's about to cross to an earlier stop is behind by its crossing and its drive" {
+  expect decision(turning_at(2, 45 + 20), 2, 5, :emptying) == :turning
+  expect decision(turning_at(2, 45 + 19), 2, 5, :emptying) == :driving
+}
+
+test "a bus that's about to cross to the next stop isn't the one close behind" {
+  expect decision(turning_at(1, 60), 1, 4, :emptying) == :driving
+}
+
+// Bus 0 has just finished its drop-offs at stop 2, and bus 1 is crossing the street, which takes
+// more than a lap. Returns whether bus 0 turns, with a turning gap of 120 seconds.
+fn turns_for_crossing_bus(rejoins_at: Size, seconds_left: Size) -> Bool {
+  var wide = hexagon(2, 10)
+  wide.service.seconds_to_turn = 1100
+  bus = Bus {
+    cabin: Cabin.new(10),
+    activity: :unloading,
+    stop: 2,
+    reaches_stop_at: 0,
+    busy_until: 0,
+  }
+
+  var other = copy bus
+  other.head_for(rejoins_at, seconds_left, :turning)
+  var world = World { ..World.new(wide), buses: [bus, other] }
+  world.step([], turning_at(2, 120))
+  world.buses[0].activity is :turning
+}
+
+test "a crossing bus is behind by the seconds that it has left, and its drive from there" {
+  expect turns_for_crossing_bus(2, 0)
+  expect turns_for_crossing_bus(2, 120) and not turns_for_crossing_bus(2, 121)
+  expect turns_for_crossing_bus(1, 20) and not turns_for_crossing_bus(1, 21)
+}
+
+test "a bus that's crossing to a later stop isn't the one close behind" {
+  expect not turns_for_crossing_bus(4, each(199, 200, 201, 320))
+}
+
+test "a bus with more than a lap left to cross isn't the one close behind" {
+  expect not turns_for_crossing_bus(2, each(600, 601, 700))
+}
+
 // Bus 0 reaches stop 5, where someone is waiting, with bus 1 ten seconds behind it. Returns what it
 // does there, given how it came.
 fn activity_at_turning_point(came_by: Activity) -> Activity {
