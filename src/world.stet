@@ -254,6 +254,11 @@ fn World.act(edit self, number: Size, policy: Policy) {
       and (old self).is_clear_across(number, policy.turn_gap)
   }
 
+  // Nobody is put off for a bus that isn't coming.
+  claim if has_begun_turn(@buses[number]) and not has_begun_turn(before) {
+    (old self).has_bus_coming(number, policy.turn_gap)
+  }
+
   // After its drop-offs, it does start one if that's allowed and the last bus here picked up.
   claim if (old self).is_deciding(before) {
     (@buses[number].activity is :emptying) == (old self).may_turn(number, policy)
@@ -383,7 +388,10 @@ fn World.serve_or_pass_over(edit self, number: Size, policy: Policy) {
 // A bus that's putting people off is sure to cross, so it counts as crossing already, in the gaps
 // on both sides of the street. That's only for this decision: holding goes by the real gaps.
 fn World.should_turn(self, number: Size, policy: Policy) -> Bool {
+  proved require number < @buses.size and @buses[number].activity is :unloading
+
   claim result == @may_turn(number, policy)
+  claim if result { @has_bus_coming(number, policy.turn_gap) }
 
   stop = @buses[number].stop
   var spots =

@@ -113,9 +113,14 @@ spec fn World.position_across(self, stop: Size) -> Int {
   (@stop_positions[@route.stop_facing(stop)] - @route.service.seconds_to_turn).floor_mod(@length)
 }
 
-// Where a bus counts as being, when another decides whether to turn.
+// Where a bus counts as being, when another looks across the street.
 spec fn World.counted_position(self, bus: Bus) -> Int {
   if bus.activity is :emptying { @position_across(bus.stop) } else { @true_position(bus) }
+}
+
+// The stop that a bus counts as being at or bound for, when another decides whether to turn.
+spec fn World.counted_stop(self, bus: Bus) -> Int {
+  if bus.activity is :emptying { @route.stop_facing(bus.stop) } else { bus.stop }
 }
 
 spec fn World.counted_arrival(self, bus: Bus) -> Int {
@@ -137,13 +142,35 @@ spec fn World.is_tucked_behind(self, follower: (Int, Int), leader: (Int, Int)) -
   if (follower.0 > @now) != (leader.0 > @now) { leader.0 > @now } else { follower > leader }
 }
 
+// What a bus has left of its drive or its crossing.
+spec fn World.seconds_left(self, bus: Bus) -> Int { max(@counted_arrival(bus) - @now, 0) }
+
+// Another bus is behind by the time that it needs to reach this one's stop.
 spec fn World.has_bus_behind(self, number: Size, gap: Int) -> Bool {
-  here = @counted_position(@buses[number])
+  here = @stop_positions[@buses[number].stop]
   any other, bus in @buses {
-    behind = @driving_time(@counted_position(bus), here)
+    behind = @seconds_left(bus) + @driving_time(@stop_positions[@counted_stop(bus)], here)
     is_tucked =
       @is_tucked_behind((@counted_arrival(bus), other), (@counted_arrival(@buses[number]), number))
     if behind == 0 { is_tucked } else { behind <= gap }
+  }
+}
+
+// Whether a bus can get from one stop to another in this time. This follows the road a stop at a
+// time, so it can't share a mistake about positions or laps with the gaps.
+spec fn World.can_drive(self, from: Int, to: Int, seconds: Int) -> Bool {
+  require 0 <= from < @route.stops.size
+
+  if seconds < 0 { return false }
+  next = if from == @route.stops.size - 1 { 0 } else { from + 1 }
+  from == to or @can_drive(next, to, seconds - @route.stops[from].seconds_to_next)
+}
+
+// Whether any other bus could get to this one's stop in this time.
+spec fn World.has_bus_coming(self, number: Size, seconds: Int) -> Bool {
+  any other, bus in @buses {
+    other != number
+      and @can_drive(@counted_stop(bus), @buses[number].stop, seconds - @seconds_left(bus))
   }
 }
 
