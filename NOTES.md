@@ -1,8 +1,6 @@
 # Notes
 
 ## Open questions
-- **Should a crossing bus be the one that's close behind, at a stop that it won't come to?** Today it can be, since it counts as short of where it rejoins by the seconds that it has left. If turning takes longer than the drive between two stops, that puts it behind the earlier one. On the sample route with 180 seconds to turn, and turns at Station and Town Hall, C puts 48 people off at Station at 1h05 on day 1, because A is crossing to Market. The next bus comes 7:47 later. The alternative is to count a crossing bus only from the stop where it rejoins.
-- **Can a bus that's about to cross to this side be the one that's close behind?** It's taken that it can. One that's putting people off at the facing stop counts as the turning time behind this stop, just as it will once it's crossing. "It can't be the bus that's close behind" is read as being about the side that it's leaving. The ticket's seven cases come out the same either way.
 - **Should "left behind" be shown for both copies?** Today it's only given for the planner's, and includes people whom a full bus would have left anyway. Skipping everywhere on day 1 shows 1,317, and doesn't say that 301 are left behind with no policy.
 - **Should clearing the route ask first?** Today `c` clears it at once, and that's saved. `u` brings it back, but not after quitting.
 
@@ -14,7 +12,7 @@
 5. Nobody vanishes or is stranded for good, whatever policy I set.
 6. No bus carries more people than it has room for.
 7. The comparison counts everyone once, and never hides someone whom I made worse off.
-8. A bus starts a turn only if another is within the turning gap behind it, and none is within that gap across the street, counting every bus that has begun a turn as over there.
+8. A bus starts a turn only if another could reach its stop within the turning gap, counting crossing and driving, and none is within that gap across the street, counting every bus that has begun a turn as over there.
 9. Two buses are never putting people off to turn at the same stop at once.
 
 ## Other rules
@@ -32,8 +30,9 @@ And the rest:
 - Time aboard counts as riding, even at a stop or in a hold. A trip that isn't over counts with its time so far.
 - People may board a held bus. At the hold's limit, it finishes boarding before it leaves.
 - Crowding is judged after the drop-offs.
-- A bus that's crossing counts as being short of the stop where it rejoins, by the seconds that it has left to cross.
-- A turn is decided once, after the drop-offs. In that decision, any other bus that's putting people off counts as if it began crossing at that moment, in the gaps on both sides of the street. Holding goes by where the buses really are.
+- In deciding a turn, another bus is behind by the time that it needs to reach this stop. For one that's crossing, that's the seconds that it has left, plus the drive onward from where it rejoins, and may be more than a lap. Exactly the turning gap is within it.
+- For the check across the street, holding and the drawings, a bus that's crossing counts as being short of the stop where it rejoins, by the seconds that it has left to cross.
+- A turn is decided once, after the drop-offs. In that decision, any other bus that's putting people off counts as if it began crossing at that moment, in the gaps on both sides of the street. So one that's about to cross to this side can be the bus that's close behind. Holding goes by where the buses really are.
 - A turn that has begun is finished, however close other buses have come since.
 - At a stop with several measures, turning comes before skipping, and a bus that does either isn't held there.
 - After a bus skips or turns at a stop, the next one there does neither.

@@ -40,7 +40,7 @@ For a first try, press `H` to hold at every stop, `r` to start the day again and
 
 The turning gap is only checked when a bus decides to turn. Other buses keep moving while it puts people off and crosses, and a turn that has begun is always finished, so it can rejoin closer to one of them than the turning gap. On day 3 of the sample route, with a turn at Library and a gap of 1:00, D begins crossing at 1h05 with a bus 45 seconds behind it on the other side.
 
-A crossing bus counts as being short of the stop where it rejoins, by the seconds that it has left. So if turning takes longer than the drive between two stops, it can count as close behind at a stop that it won't come to, and people put off there may have a long wait.
+A bus is close behind if it could reach the stop within the turning gap, counting what it has left to cross and the drive from where it rejoins. It may yet turn before it gets there, or arrive full. Neither is predicted, so people who are put off can still have a long wait.
 
 You can also write a route's file yourself. `draw` is a stop's popularity as a destination, and anything in `service` may be left out. If you change the file while the program is running, quit and start again: it won't read your changes, or save over them.
 
@@ -70,7 +70,7 @@ You can also write a route's file yourself. `draw` is a stop's popularity as a d
 - They start evenly spaced, and go from stop to stop in the route's driving times. None jumps, except that one which begins crossing the street then counts as the turning time short of the facing stop.
 - A bus that's ready to leave is held exactly when it's at a holding point, the nearest bus ahead is closer than the nearest behind, and its hold is under the limit. A hold is timed from when the bus was first ready. Past the limit, it stays only while people are boarding.
 - A holding point splits a bunch: a bus that's ready in the second that the others there have pulled away is held, unless it has reached the limit.
-- After its drop-offs, a bus starts a turn exactly when it's at a turning point, the last bus there didn't skip or turn, another is within the turning gap behind it, and none is within that gap across the street. Any bus that's putting people off counts as if it began crossing at that moment.
+- After its drop-offs, a bus starts a turn exactly when it's at a turning point, the last bus there didn't skip or turn, another could reach its stop within the turning gap, counting crossing and driving, and none is within that gap across the street. One that's ahead of it at the same stop doesn't count as reaching it. Any bus that's putting people off counts as if it began crossing at that moment.
 - No change of policy or of the gaps calls off a turn that has begun. A bus picks up where it rejoins, and doesn't decide again there.
 - Two buses are never putting people off to turn at the same stop at once.
 - A bus that doesn't turn skips exactly when it's at a skipping point, it's crowded after its drop-offs, and the last bus there didn't skip or turn.

@@ -47,6 +47,28 @@ pub fn around(spots: [Spot], bus: Size, length: Int) -> Gaps {
   Gaps { ahead, behind }
 }
 
+// The seconds until the next bus reaches the stop where this one stands, given the time that each
+// needs to get there. At worst that's this one again, in a lap.
+pub fn until_next(spots: [Spot], times: [Int], bus: Size, length: Int) -> Int {
+  require bus < spots.size, times.size == spots.size
+
+  // It's the time of a bus that's behind, and none is sooner.
+  claim result == length or any other, time in times {
+    result == time and (time > 0 or rank(spots, other) > rank(spots, bus))
+  }
+
+  claim every other, time in times {
+    if time > 0 or rank(spots, other) > rank(spots, bus) { result <= time }
+  }
+
+  var soonest = length
+  for other, time in times {
+    if time > 0 or rank(spots, other) > rank(spots, bus) { soonest = min(soonest, time) }
+  }
+
+  soonest
+}
+
 // The buses in their order on the road, beginning with the one that has the longest gap ahead.
 pub fn leaders_first(spots: [Spot], length: Int) -> List<Size> {
   buses: List<Size> = List.filled_by(spots.size, bus => bus)

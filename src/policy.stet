@@ -91,25 +91,23 @@ pub fn Policy.should_skip(
 }
 
 // Whether a bus should put everyone off and cross the street. It does if another is close behind
-// to take them, unless it would only land in another bunch. `across` has the gaps that it would
-// have over there.
+// to take them, unless it would only land in another bunch. `behind` is the seconds that the next
+// bus needs to get here, and `across` has the gaps that this one would have over there.
 pub fn Policy.should_turn(
   self,
   stop: Size,
-  here: Gaps,
+  behind: Int,
   across: Gaps,
   was_passed_over: Bool,
 ) -> Bool {
   claim if result {
-    @marks[stop].turns and here.behind <= @turn_gap and not was_passed_over
+    @marks[stop].turns and behind <= @turn_gap and not was_passed_over
   }
 
   // By these gaps, it's never sent to where it would be nearer to another bus than it is now.
-  claim if result {
-    min(across.ahead, across.behind) > min(here.ahead, here.behind)
-  }
+  claim if result { min(across.ahead, across.behind) > behind }
 
   @marks[stop].turns
     and not was_passed_over
-    and here.behind <= @turn_gap < min(across.ahead, across.behind)
+    and behind <= @turn_gap < min(across.ahead, across.behind)
 }

@@ -372,6 +372,13 @@ fn World.deliver_one(edit self, number: Size) -> Bool {
 fn World.serve_or_pass_over(edit self, number: Size, policy: Policy) {
   proved require number < @buses.size and @is_deciding(@buses[number])
 
+  claim old @buses[number].stop < policy.marks.size
+  claim @buses[number].activity is :emptying | :skipping | :loading
+  claim (@buses[number].activity is :emptying) == (old self).may_turn(number, policy)
+  claim if @buses[number].activity is :emptying {
+    (old self).has_bus_coming(number, policy.turn_gap)
+  }
+
   Bus { stop, cabin, .. } = @buses[number]
   turns = @should_turn(number, policy)
   was_passed_over = @platforms[stop].was_passed_over
@@ -391,7 +398,9 @@ fn World.should_turn(self, number: Size, policy: Policy) -> Bool {
   proved require number < @buses.size and @buses[number].activity is :unloading
 
   claim result == @may_turn(number, policy)
-  claim if result { @has_bus_coming(number, policy.turn_gap) }
+  claim if result { @has_bus_coming(number, policy.turn_gap) } by {
+    @bus_behind_is_coming(number, policy.turn_gap)
+  }
 
   stop = @buses[number].stop
   var spots =
@@ -402,9 +411,10 @@ fn World.should_turn(self, number: Size, policy: Policy) -> Bool {
       and spots[other].reaches_stop_at == @counted_arrival(bus)
   }
 
-  here = gaps.around(spots, number, @length)
+  times = @buses.map(bus => @seconds_to_reach(bus, stop))
+  behind = gaps.until_next(spots, times, number, @length)
   prove if policy.turn_gap < @length {
-    (here.behind <= policy.turn_gap) == @has_bus_behind(number, policy.turn_gap)
+    (behind <= policy.turn_gap) == @has_bus_behind(number, policy.turn_gap)
   }
 
   spots[number] = @crossing_spot(@buses[number])
@@ -418,7 +428,19 @@ fn World.should_turn(self, number: Size, policy: Policy) -> Bool {
     policy.turn_gap < @length and policy.turn_gap < min(across.ahead, across.behind)
   }
 
-  policy.should_turn(stop, here, across, @platforms[stop].was_passed_over)
+  policy.should_turn(stop, behind, across, @platforms[stop].was_passed_over)
+}
+
+// How long a bus needs to get to a stop, which may be more than a lap. Its position can't say,
+// since one that's crossing calls at no stop before it rejoins.
+fn World.seconds_to_reach(self, bus: Bus, stop: Size) -> Int {
+  (bound_for, seconds_left): (Size, Int) = if bus.activity is :emptying {
+    (@route.stop_facing(bus.stop), @route.service.seconds_to_turn)
+  } else {
+    (bus.stop, bus.seconds_from_stop(@now))
+  }
+
+  seconds_left + (@stop_positions[stop] - @stop_positions[bound_for]).floor_mod(@length)
 }
 
 fn World.serve(edit self, number: Size) {

@@ -147,6 +147,8 @@ spec fn World.seconds_left(self, bus: Bus) -> Int { max(@counted_arrival(bus) - 
 
 // Another bus is behind by the time that it needs to reach this one's stop.
 spec fn World.has_bus_behind(self, number: Size, gap: Int) -> Bool {
+  opaque
+
   here = @stop_positions[@buses[number].stop]
   any other, bus in @buses {
     behind = @seconds_left(bus) + @driving_time(@stop_positions[@counted_stop(bus)], here)
@@ -160,17 +162,58 @@ spec fn World.has_bus_behind(self, number: Size, gap: Int) -> Bool {
 // time, so it can't share a mistake about positions or laps with the gaps.
 spec fn World.can_drive(self, from: Int, to: Int, seconds: Int) -> Bool {
   require 0 <= from < @route.stops.size
+  decreases max(seconds + 1, 0)
 
   if seconds < 0 { return false }
   next = if from == @route.stops.size - 1 { 0 } else { from + 1 }
   from == to or @can_drive(next, to, seconds - @route.stops[from].seconds_to_next)
 }
 
+proof fn World.stops_are_in_order(self, earlier: Int, later: Int) {
+  require 0 <= earlier <= later < @stop_positions.size
+
+  claim @stop_positions[later] - @stop_positions[earlier] >= later - earlier
+
+  if earlier < later { @stops_are_in_order(earlier, later - 1) }
+}
+
+proof fn World.driving_time_is_enough(self, from: Int, to: Int, seconds: Int) {
+  require 0 <= from < @route.stops.size, 0 <= to < @route.stops.size
+  decreases max(seconds + 1, 0)
+
+  claim if @driving_time(@stop_positions[from], @stop_positions[to]) <= seconds {
+    @can_drive(from, to, seconds)
+  }
+
+  if seconds < 0 or from == to { return }
+  if from < to { @stops_are_in_order(from + 1, to) } else { @stops_are_in_order(to, from) }
+  next = if from == @route.stops.size - 1 { 0 } else { from + 1 }
+  @driving_time_is_enough(next, to, seconds - @route.stops[from].seconds_to_next)
+}
+
 // Whether any other bus could get to this one's stop in this time.
 spec fn World.has_bus_coming(self, number: Size, seconds: Int) -> Bool {
+  opaque
+
   any other, bus in @buses {
     other != number
       and @can_drive(@counted_stop(bus), @buses[number].stop, seconds - @seconds_left(bus))
+  }
+}
+
+proof fn World.bus_behind_is_coming(self, number: Size, gap: Size) {
+  require number < @buses.size and @buses[number].activity is :unloading
+
+  claim if @has_bus_behind(number, gap) { @has_bus_coming(number, gap) }
+
+  here = @buses[number].stop
+  prove every bus in @buses {
+    (from, seconds) = (@counted_stop(bus), gap - @seconds_left(bus))
+    if @driving_time(@stop_positions[from], @stop_positions[here]) <= seconds {
+      @can_drive(from, here, seconds)
+    }
+  } by {
+    @driving_time_is_enough(@counted_stop(bus), here, gap - @seconds_left(bus))
   }
 }
 
