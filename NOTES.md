@@ -1,8 +1,7 @@
 # Notes
 
 ## Open questions
-- **Should "left behind" be shown for both copies?** Today it's only given for the planner's, and includes people whom a full bus would have left anyway. Skipping everywhere on day 1 shows 1,317, and doesn't say that 301 are left behind with no policy.
-- **Should clearing the route ask first?** Today `c` clears it at once, and that's saved. `u` brings it back, but not after quitting.
+There are none.
 
 ## Rules that must always hold
 1. Both copies get exactly the same passengers at the same times.
@@ -14,6 +13,8 @@
 7. The comparison counts everyone once, and never hides someone whom I made worse off.
 8. A bus starts a turn only if another could reach its stop within the turning gap, counting crossing and driving, and none is within that gap across the street, counting every bus that has begun a turn as over there.
 9. Two buses are never putting people off to turn at the same stop at once.
+10. Each "left behind" figure is the number of people left behind in that copy.
+11. Until I answer `y`, asking to clear changes nothing in my route, its file, my policy or the day.
 
 ## Other rules
 The owner has settled these four:
@@ -37,9 +38,11 @@ And the rest:
 - At a stop with several measures, turning comes before skipping, and a bus that does either isn't held there.
 - After a bus skips or turns at a stop, the next one there does neither.
 - Someone is "left behind" if a full, skipping or turning bus pulls away while they wait, and no other is at the stop, apart from one that's putting people off to turn. One that arrives in that second is at the stop.
+- Once anyone's trip has changed, the comparison's last line says how many have been left behind so far in each copy. A person counts once, however many buses leave them.
 - A change of policy takes effect at once, though a turn that has begun is finished. The screen says when the results mix two policies.
 - An edit to the route restarts the day, and is saved within half a second. The clock stands still on the route's screen. A turning point that an edit leaves at the end of the line is dropped.
 - The file is only read at the start. If an editor or another window changes it after that, it's left alone: the screen says that edits here aren't saved, and the route is printed on quitting. A file that has been removed is written again.
+- `c` on the route's screen asks before it clears, and only `y` clears. Esc, Enter, `n`, `c` and `q` just close the question. Other keys are ignored while it's open, except that Ctrl-C ends the program.
 - Clearing the route clears its holding, skipping and turning points too. Undoing that, or the adding or removing of a stop, puts those points back as they were. Undoing an edit to a field leaves them alone.
 - A route has two stops or more, up to 3,600 people an hour at each, draws of 1 to 999, up to 99 buses for up to 999 people each, times of 1 to 3,600 seconds and a day of up to 24 hours.
 - The speed that's shown is the one asked for. A day with millions of trips runs slower.
