@@ -25,7 +25,7 @@ For a first try, press `H` to hold at every stop, `r` to start the day again and
 | Key | What it does |
 |-|-|
 | `1` | The two live loops |
-| `2` | Waiting and riding time by stop, with how many are better and worse off, and by how much |
+| `2` | Waiting and riding time by stop, with how many are better and worse off, and by how much, and how many were left behind in each copy |
 | `3` | Each person from the selected stop who is worse off, and what happened to them |
 | `4` | Enter the stops, their demand and the service |
 | `5` | A time-distance chart, where bunching is lines that run together |
@@ -78,6 +78,7 @@ You can also write a route's file yourself. `draw` is a stop's popularity as a d
 **The comparison**
 - It counts everyone once, and each stop's total times are those of the people who began there.
 - Overall and at each stop, those worse off are exactly the people whose trips are longer, and those better off the ones whose trips are shorter. Their total seconds are right too, and so is how many changed by 5 minutes or more.
+- Each copy's total of those left behind is the number of people marked as left behind in that copy, once each.
 - Each stop's list has everyone who is worse off, once, with the worst first, and nobody else.
 
 The proofs are about steps that finish. They don't show that a day ends, or that the program can't crash.

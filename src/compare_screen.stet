@@ -81,7 +81,7 @@ fn verdict(overall: Tally, width: Size) {
   ui.label(describe(overall.better, "better"), style: look.gain)
   ui.label(describe(overall.worse, "worse"), style: look.loss)
   ui.label(
-    "With your policy, {overall.left_behind} left behind and {overall.put_off} put off early."
+    "Left behind: {overall.left_behind_alone} alone, {overall.left_behind} with your policy. Put off early: {overall.put_off}."
   )
 }
 

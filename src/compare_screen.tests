@@ -9,15 +9,37 @@ test "the bar shows one person who is worse off among a million who are better o
   expect outcome_bar(tally, 10).map(run => run.text).join("") == "▒".repeat(9) + last
 }
 
-test "the verdict is given if anyone's trip has changed, even if it's only for the worse" {
-  tally = Tally { riders: 9, worse: Side { riders: 1, seconds: 1 }, left_behind: 3, put_off: 2 }
+// The verdict on a screen of 80 columns, with a bar of 9.
+fn verdict_text(tally: Tally) -> Text {
   var session = ui.Session.new((80, 24))
-  screen =
-    session.render((edit provider) => with ui.View = edit provider { verdict(tally, 9) }).text()
+  session.render((edit provider) => with ui.View = edit provider { verdict(tally, 9) }).text()
+}
+
+const one_worse_off = Tally { riders: 9, worse: Side { riders: 1, seconds: 1 } }
+
+test "the verdict is given if anyone's trip has changed, even if it's only for the worse" {
+  screen = verdict_text(Tally { ..one_worse_off, left_behind_alone: 4, left_behind: 3, put_off: 2 })
   expect screen.lines()[..4] == [
     "········░",
     "Nobody is better off.",
     "1 worse off, by 0:01 on average, and 0 of them by 5 minutes or more.",
-    "With your policy, 3 left behind and 2 put off early.",
+    "Left behind: 4 alone, 3 with your policy. Put off early: 2.",
   ]
+}
+
+test "those left behind aren't shown until someone's trip has changed" {
+  expect not verdict_text(Tally { riders: 9, left_behind_alone: 3, left_behind: 3 })
+    .contains("Left behind")
+}
+
+test "the last line has room for figures of seven digits" {
+  tally = Tally {
+    ..one_worse_off,
+    left_behind_alone: 1_234_567,
+    left_behind: 9_999_999,
+    put_off: 7_654_321,
+  }
+
+  expect verdict_text(tally)
+    .contains("Left behind: 1234567 alone, 9999999 with your policy. Put off early: 7654321.")
 }

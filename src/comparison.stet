@@ -28,6 +28,7 @@ pub data Tally {
   baseline: Times = Times {},
   better: Side = Side {},
   worse: Side = Side {},
+  left_behind_alone: Int = 0,
   // These two count people in the planner's copy.
   left_behind: Int = 0,
   put_off: Int = 0,
@@ -40,6 +41,7 @@ fn Tally.add(edit self, yours: Trip, baseline: Trip, now: Size) {
   lost = seconds_lost(yours, baseline, now)
   if lost > 0 { @worse.add(lost) }
   if lost < 0 { @better.add(-lost) }
+  if baseline.was_left_behind { @left_behind_alone += 1 }
   if yours.was_left_behind { @left_behind += 1 }
   if yours.was_put_off { @put_off += 1 }
 }
@@ -128,8 +130,13 @@ pub fn compare(yours: [Trip], baseline: [Trip], stop_count: Size, now: Size) -> 
     tally.has_sides_of(stop, yours, baseline, yours.size, now)
   }
 
+  // Everyone who was left behind counts once, in the copy where that happened.
+  claim result.overall.left_behind == yours.count(trip => trip.was_left_behind)
+  claim result.overall.left_behind_alone == baseline.count(trip => trip.was_left_behind)
+
   var by_stop = List.filled(stop_count, Tally {}), overall = Tally {}
   for index, trip in yours {
+    invariant overall.left_behind_alone == baseline[..index].count(twin => twin.was_left_behind)
     invariant overall.has_sides_of(none, yours, baseline, index, now)
     invariant every stop, tally in by_stop { tally.has_sides_of(stop, yours, baseline, index, now) }
     invariant every stop, tally in by_stop {

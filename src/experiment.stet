@@ -82,6 +82,9 @@ pub fn Experiment.advance(edit self, seconds: Size, policy: Policy) {
 }
 
 pub fn Experiment.compare(self) -> Comparison {
+  claim result.overall.left_behind == @yours.trips.count(trip => trip.was_left_behind)
+  claim result.overall.left_behind_alone == @baseline.trips.count(trip => trip.was_left_behind)
+
   comparison.compare(@yours.trips, @baseline.trips, @baseline.platforms.size, @now())
 }
 

@@ -178,7 +178,8 @@ test "the comparison shows the times of the people who began at each stop" {
 }
 
 // Presses these keys, runs the day, and reads the comparison's Everyone row and its last line:
-// riders | wait alone, yours | ride alone, yours | better, worse, by | left behind, put off.
+// riders | wait alone, yours | ride alone, yours | better, worse, by | left behind alone, yours |
+// put off.
 fn figures_after(keys: Str) -> Text {
   var desk = Desk.new()
   desk.press(keys)
@@ -186,29 +187,29 @@ fn figures_after(keys: Str) -> Text {
   desk.press("2")
   expect desk.screen().contains("all arrived")
   row = desk.row("Everyone")
-  last = desk.row("With your policy")
-  "{row[1]} | {row[2]} {row[3]} | {row[5]} {row[6]} | {row[8..].join(" ")} | {last[3]} {last[7]}"
+  last = desk.row("Left behind:")
+  "{row[1]} | {row[2]} {row[3]} | {row[5]} {row[6]} | {row[8..].join(" ")} | {last[2]} {last[4]} | {last[11].trim_suffix(".")}"
 }
 
 const turn_at_library = "{right.repeat(4)}t"
 
 test "the figures for a turn at Library, on three days" {
   expect figures_after(turn_at_library)
-    == "3906 | 7:25 5:54 | 11:19 11:43 | 1890 1382 8:13 | 853 321"
+    == "3906 | 7:25 5:54 | 11:19 11:43 | 1890 1382 8:13 | 301 853 | 321"
   expect figures_after("{turn_at_library}n")
-    == "3900 | 8:11 5:51 | 11:11 11:36 | 2014 1291 6:48 | 834 328"
+    == "3900 | 8:11 5:51 | 11:11 11:36 | 2014 1291 6:48 | 15 834 | 328"
   expect figures_after("{turn_at_library}nn")
-    == "3795 | 7:48 6:43 | 11:19 11:39 | 2331 940 7:14 | 1061 207"
+    == "3795 | 7:48 6:43 | 11:19 11:39 | 2331 940 7:14 | 0 1061 | 207"
 }
 
 test "the figures for turns at Market and Library, with a turning gap of 1:30" {
   expect figures_after("{turn_at_library}{left}tw{down}{down}{right.repeat(3)}w")
-    == "3906 | 7:25 5:17 | 11:19 11:50 | 2248 1032 7:35 | 1176 373"
+    == "3906 | 7:25 5:17 | 11:19 11:50 | 2248 1032 7:35 | 301 1176 | 373"
 }
 
 test "the figures for turning everywhere, and holding at Station" {
   expect figures_after("T{right}{right}h")
-    == "3906 | 7:25 3:08 | 11:19 12:24 | 2266 1314 2:52 | 510 524"
+    == "3906 | 7:25 3:08 | 11:19 12:24 | 2266 1314 2:52 | 301 510 | 524"
 }
 
 // The keys that type a number into one of the service's fields, from the first of them.
@@ -218,33 +219,33 @@ fn set_service(field: ServiceField, number: Int) -> Text {
 
 test "the figures for turns at Station and Town Hall, which take 3 minutes" {
   expect figures_after("{set_service(:turn, 180)}{right.repeat(2)}t{right.repeat(7)}t")
-    == "3906 | 7:25 5:36 | 11:19 12:00 | 2337 863 9:00 | 1079 255"
+    == "3906 | 7:25 5:36 | 11:19 12:00 | 2337 863 9:00 | 301 1079 | 255"
 }
 
 test "the figures for turns everywhere, which take 3 minutes, and holding at College" {
   expect figures_after("{set_service(:turn, 180)}T{right.repeat(8)}h")
-    == "3906 | 7:25 3:16 | 11:19 12:24 | 2410 1368 3:28 | 651 478"
+    == "3906 | 7:25 3:16 | 11:19 12:24 | 2410 1368 3:28 | 301 651 | 478"
 }
 
 test "the figures for turns that take more than a lap" {
   expect figures_after("{set_service(:turn, 1100)}T")
-    == "3906 | 7:25 5:05 | 11:19 12:25 | 1811 1632 4:56 | 1010 493"
+    == "3906 | 7:25 5:05 | 11:19 12:25 | 1811 1632 4:56 | 301 1010 | 493"
 }
 
 test "the figures for a day on which a crossing bus is rightly close behind" {
   expect figures_after("{set_service(:turn, 240)}T")
-    == "3906 | 7:25 4:04 | 11:19 12:25 | 2081 1404 4:03 | 854 613"
+    == "3906 | 7:25 4:04 | 11:19 12:25 | 2081 1404 4:03 | 301 854 | 613"
 }
 
 test "the figures for a day on which a bus that's about to cross is rightly close behind" {
   service = set_service(:turn, 20) + set_service(:alight, 5)
   expect figures_after("{service}Tw{down}{down}{left.repeat(4)}w")
-    == "3906 | 12:16 9:53 | 15:02 16:24 | 1905 1491 11:32 | 1781 406"
+    == "3906 | 12:16 9:53 | 15:02 16:24 | 1905 1491 11:32 | 879 1781 | 406"
 }
 
 test "the figures for days without a turn" {
-  expect figures_after("H") == "3906 | 7:25 1:50 | 11:19 12:28 | 2592 1283 2:13 | 14 0"
-  expect figures_after("S") == "3906 | 7:25 8:03 | 11:19 11:17 | 1364 2260 2:16 | 1317 0"
+  expect figures_after("H") == "3906 | 7:25 1:50 | 11:19 12:28 | 2592 1283 2:13 | 301 14 | 0"
+  expect figures_after("S") == "3906 | 7:25 8:03 | 11:19 11:17 | 1364 2260 2:16 | 301 1317 | 0"
 }
 
 test "everyone whom the comparison calls worse off is listed, with what happened to them" {
@@ -342,6 +343,17 @@ test "the comparison's sentences and its bar give each side its own figures" {
   for (glyph, count) in [(large, large_count), (small, changes.size - large_count)] {
     expect (bar.count(glyph) * people.size - 80 * count).abs() < people.size
   }
+}
+
+test "the last line counts the people left behind so far in each copy" {
+  var desk = desk_with_every_measure(each(false, true))
+  desk.press("2")
+  people = desk.people()
+  alone = people.count(person => person.alone.was_left_behind)
+  yours = people.count(person => person.yours.was_left_behind)
+  put_off = people.count(person => person.yours.was_put_off)
+  expect desk.row("Left behind").join(" ")
+    == "Left behind: {alone} alone, {yours} with your policy. Put off early: {put_off}."
 }
 
 // The words of their row in the list of those who are worse off.
