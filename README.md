@@ -63,7 +63,7 @@ You can also write a route's file yourself. `draw` is a stop's popularity as a d
 **People**
 - Everyone who has turned up is in exactly one queue, on exactly one bus, or has arrived. They only move between a bus and the stop where it stands, and only arrive at their own stop. The day isn't over until all have.
 - Each second in a queue counts as waiting and each second on a bus as riding, even for someone left behind or put off.
-- Someone is only marked as left behind when a bus pulls away from where they wait, and no other that might pick them up has got there.
+- Someone is marked as left behind exactly when a bus pulls away from where they wait, and no other that might pick them up has got there. No later bus takes the mark away.
 - A bus takes people from the front of the queue, and each takes the route's time to get on or off. No bus has more people on it than the route's capacity.
 
 **Buses**
@@ -87,7 +87,7 @@ The proofs are about steps that finish. They don't show that a day ends, or that
 - Everyone does get to their stop in the end, under any policy.
 - The policy that you set with the keys is the one that your copy runs, and changing only its thresholds leaves the copies identical.
 - The screens. The proofs stop at the totals and the lists, so handing the comparison the two copies the right way round, the averages, and every row, sentence and drawing are only tested. So are the overall waiting and riding times.
-- That everyone who is left behind gets marked, who counts as put off, how long each person was held, and that people join the back of the right queue.
+- Who counts as put off, how long each person was held, and that people join the back of the right queue.
 - How many people turn up, and editing and saving a route.
 
 Numbers that are typed or read from a file are checked against their ranges as they come in. Indexes and sums are checked at run time.

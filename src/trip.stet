@@ -19,6 +19,8 @@ pub type Trip {
   claim @rider.appeared + @waited + @rode == @since
 
 pub fn Trip.new(rider: Rider) -> Trip {
+  claim not result.was_left_behind
+
   Trip { rider, place: :waiting_at(rider.origin), since: rider.appeared }
 }
 

@@ -53,6 +53,8 @@ pub type World {
       person < @trips.size and @trips[person].place == :on_bus(number)
     }
   }
+  // Those whom a stop counts as noted really are marked as left behind.
+  claim every platform in @platforms { has_true_notes(platform, @trips) }
   // Nobody is put off at their own stop, to queue for a trip that they've finished.
   claim every bus in @buses {
     if bus.activity is :emptying { has_made_drop_offs(bus, @trips) }
@@ -314,6 +316,14 @@ fn World.act(edit self, number: Size, policy: Policy) {
     }
   }
 
+  // Everyone who is waiting there is then marked, and a mark is never lost.
+  claim every person, trip in @trips {
+    is_left = is_moving(@buses[number])
+      and trip.place == :waiting_at(before.stop)
+      and @has_no_pickup_at(before.stop)
+    if is_left or (old @trips)[person].was_left_behind { trip.was_left_behind }
+  }
+
   // A bus that's ready to leave is held just when the rule says, and otherwise drives on.
   claim if (old self).is_ready(before) {
     if (old self).may_hold(number, hold_start(before, @now), policy) {
@@ -513,6 +523,12 @@ fn World.turn(edit self, number: Size) {
 
 // Call this when a bus has pulled away from a stop.
 fn World.note_left_behind(edit self, stop: Size) {
+  claim every person, trip in @trips {
+    trip.was_left_behind
+      == ((old @trips)[person].was_left_behind
+        or (trip.place == :waiting_at(stop) and @has_no_pickup_at(stop)))
+  }
+
   if @buses.any(bus => bus.is_serving(stop, @now)) { return }
   edit platform = @platforms[stop]
   for place in platform.noted..platform.queue.size {

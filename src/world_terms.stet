@@ -55,6 +55,12 @@ spec fn is_found_once(person: Size, place: Place, platforms: [Platform], buses: 
   }
 }
 
+spec fn has_true_notes(platform: Platform, trips: [Trip]) -> Bool {
+  platform.noted <= platform.queue.size and every place, person in platform.queue.items() {
+    if place < platform.noted { person < trips.size and trips[person].was_left_behind }
+  }
+}
+
 spec fn can_move(trip: Trip, to: Place, bus: Bus, number: Size) -> Bool {
   match bus.activity {
     :loading | :holding(_) => trip.place == :waiting_at(bus.stop) and to == :on_bus(number)
