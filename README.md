@@ -27,7 +27,7 @@ For a first try, press `H` to hold at every stop, `r` to start the day again and
 | `1` | The two live loops |
 | `2` | Waiting and riding time by stop, with how many are better and worse off, and by how much, and how many were left behind in each copy |
 | `3` | Each person from the selected stop who is worse off, and what happened to them |
-| `4` | Enter the stops, their demand and the service |
+| `4` | Enter the stops, their demand and the service. There, `c` asks whether to clear every stop, and only `y` does it |
 | `5` | A time-distance chart, where bunching is lines that run together |
 | `←` `→` | Select a stop |
 | `h` | Hold a bus here while its gap ahead is shorter than its gap behind |
@@ -88,6 +88,6 @@ The proofs are about steps that finish. They don't show that a day ends, or that
 - The policy that you set with the keys is the one that your copy runs, and changing only its thresholds leaves the copies identical.
 - The screens. The proofs stop at the totals and the lists, so handing the comparison the two copies the right way round, the averages, and every row, sentence and drawing are only tested. So are the overall waiting and riding times.
 - Who counts as put off, how long each person was held, and that people join the back of the right queue.
-- How many people turn up, and editing and saving a route.
+- How many people turn up, and editing and saving a route. That includes that asking to clear it changes nothing until you answer `y`.
 
 Numbers that are typed or read from a file are checked against their ranges as they come in. Indexes and sums are checked at run time.

@@ -20,7 +20,7 @@ pub table Screen | title: Str  | key: Char {
   chart          | "Chart"     | '5'
 }
 
-pub type Dialog = help | thresholds(selected: Measure) | entry(Entry)
+pub type Dialog = help | thresholds(selected: Measure) | entry(Entry) | confirm_clear
 
 pub data App {
   screen: Screen = :loops,

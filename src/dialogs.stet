@@ -28,6 +28,7 @@ pub fn show(edit app: App) {
     :help => help(edit app)
     :thresholds(selected) => thresholds(edit app, selected)
     :entry(entry) => field_entry(edit app, entry)
+    :confirm_clear => confirm_clear(edit app)
   }
 }
 
@@ -80,6 +81,23 @@ fn field_entry(edit app: App, take entry: Entry) {
     app.dialog = :entry(entry)
     if is_submitted { app.submit(entry) }
     if ui.is_pressed(:escape) { app.dialog = none }
+  })
+}
+
+fn confirm_clear(edit app: App) {
+  ui.dialog("clear", "Clear the route", gap: 1, () => {
+    ui.label("Clear all {app.route().stops.size} stops?")
+    hints([("y", "clear"), ("n esc enter c q", "keep them")])
+    if ui.is_pressed(:char('y')) {
+      app.clear_route()
+      app.dialog = none
+    }
+
+    if ui.is_pressed(:char('n')) { app.dialog = none }
+    close_on(edit app, 'c')
+
+    // Other keys are ignored, and this one would suspend the program if nothing took it.
+    _ = ui.is_pressed(:char('z'), mods: :ctrl)
   })
 }
 

@@ -83,6 +83,45 @@ test "an edit is saved within half a second, while the program is still running"
   expect code == 0 and saved == "Ferry"
 }
 
+test "asking to clear leaves the file as it was written, unless she answers y" {
+  run_as_written()
+  Env.arguments = ["route.json"]
+  hers = route_file.to_json(route.sample()) + "\n"  // A save would drop the blank line.
+  io.save("route.json", hers)
+  (keys, code) = each(("qq", 0), ("nq", 0), ("\x03", 130))
+  Stdin.after(1s, "4c")
+  Stdin.after(3s, keys)
+  expect main() == code and Stdout.out.contains("Clear all 12 stops?")
+  expect io.read_text("route.json") == hers
+}
+
+test "Ctrl-Z suspends the program, except at the question" {
+  run_as_written()
+  (keys, takeovers) = each(("4\x1a", 2), ("4c\x1an", 1))
+  Stdin.after(1s, keys)
+  Stdin.after(2s, "q")
+  alternate_screen = "\x1b[?1049h"
+  expect main() == 0 and Stdout.out.utf8_lossy().count(alternate_screen) == takeovers
+}
+
+test "a clear is saved within half a second, and its undoing survives Ctrl-C at the question" {
+  run_as_written()
+  sim.set_max_delay(0ms)  // This times the program's wait, and not the disk.
+  Env.arguments = ["route.json"]
+  Stdin.after(1010ms, "H4cy")
+  Stdin.after(3s, "uc\x03")
+  (code, saved) = tasks.all(
+    () => main(),
+    () => {
+      _ = tasks.sleep(1510ms)
+      RouteFile.open("route.json").saved.stops.map(stop => "{stop.name}")
+    },
+  )
+
+  expect saved == ["Stop 1", "Stop 2"]
+  expect code == 130 and RouteFile.open("route.json").saved == route.sample()
+}
+
 test "a route that can't be saved is reported, and printed at the end" {
   run_as_written()
   Env.arguments = ["route.json"]

@@ -42,7 +42,7 @@ fn keys(edit app: App) {
   if ui.is_pressed(:enter) { app.dialog = :entry(Entry { field: selected_field(app) }) }
   if ui.is_pressed(:char('a')) { app.add_stop() }
   if ui.is_pressed(:char('x')) { app.remove_stop() }
-  if ui.is_pressed(:char('c')) { app.clear_route() }
+  if ui.is_pressed(:char('c')) { app.dialog = :confirm_clear }
   if ui.is_pressed(:char('u')) { app.undo() }
 }
 

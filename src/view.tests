@@ -425,7 +425,7 @@ test "she's told if the results come partly from an earlier policy" {
 
 test "she isn't told of a change if her key changed nothing" {
   // The hold is at its shortest already, and a route of two stops has nowhere to turn.
-  (setup, keys) = each(("w{left.repeat(20)}w", "w{left}w"), (copy "4c1", copy "T"))
+  (setup, keys) = each(("w{left.repeat(20)}w", "w{left}w"), (copy "4cy1", copy "T"))
   var desk = Desk.new()
   desk.press(setup)
   desk.watch(10)
@@ -442,7 +442,7 @@ test "the help fits the screen" {
 test "she can enter a route of her own, and both copies run it" {
   var desk = Desk.new()
   desk.watch(10)
-  desk.press("4c\rQuay 1\r{down}a Zoë's square \r300\r\r45\r{right.repeat(4)}\r2\r")
+  desk.press("4cy\rQuay 1\r{down}a Zoë's square \r300\r\r45\r{right.repeat(4)}\r2\r")
   route = desk.app.route()
   expect route.stops.map(stop => "{stop.name}") == ["Quay 1", "Stop 2", "Zoë's square"]
   expect route.stops[2]
@@ -470,20 +470,86 @@ test "marks stay with their stops, and an undo brings both back" {
   expect desk.app.policy.marks[0].holds and desk.app.policy.marks[2].skips
 }
 
+// On the route's screen, a minute into a day with a hold at every stop.
+fn desk_with_work_to_lose() -> Desk {
+  var desk = Desk.new()
+  desk.press("H{right}")
+  desk.watch(10)
+  desk.press("4")
+  desk
+}
+
+// Compares the route, the day, the policy and where she is. An App has no `==`.
+fn App.is_same_as(self, other: App) -> Bool {
+  @experiment.yours == other.experiment.yours
+    and @experiment.baseline == other.experiment.baseline
+    and @policy == other.policy
+    and @history == other.history
+    and (@day, @speed, @is_paused, @screen)
+      == (other.day, other.speed, other.is_paused, other.screen)
+    and (@selected_stop, @route_column) == (other.selected_stop, other.route_column)
+}
+
+test "c asks before it clears, and saying no changes nothing" {
+  var desk = desk_with_work_to_lose()
+  before = copy desk.app
+  desk.press("c")
+  expect desk.screen().contains("Clear all 12 stops?")
+  expect desk.screen().contains("y clear  n esc enter c q keep them")
+  desk.press("x")
+  expect desk.screen().contains("Clear all 12 stops?")
+  desk.press(each("n", "\x1b", "\r", "c", "q"))
+  expect not desk.screen().contains("Clear all")
+  expect desk.app.is_same_as(before) and not desk.session.has_quit()
+  desk.press("u")
+  expect desk.screen().contains("There's nothing to undo.")
+}
+
+test "y clears the route and its marks, and u brings them back" {
+  var desk = desk_with_work_to_lose()
+  policy = copy desk.app.policy
+  desk.press("cy")
+  expect desk.app.route().stops.map(stop => "{stop.name}") == ["Stop 1", "Stop 2"]
+  expect desk.app.dialog is none and not desk.app.policy.marks.any(marks => marks.holds)
+  desk.press("u")
+  expect desk.app.route() == sample() and desk.app.policy == policy
+}
+
+test "the question has the route's own number of stops, and y does nothing without it" {
+  var desk = Desk.new()
+  desk.press("4xyc")
+  expect desk.screen().contains("Clear all 11 stops?")
+}
+
+test "every other key is ignored while the question is open, even if it can't be seen" {
+  var desk = desk_with_work_to_lose()
+  desk.session.resize(each((80, 24), (1, 1)))
+  before = copy desk.app
+  desk.press("c")
+  var keys: List<Text> = [up, down, left, right, "\t", "\x1by", "\x19", "\x1b[200~y\x1b[201~"]
+  for code in 32..128 { keys.push("{Char(u8(code))}") }
+  for key in keys.filter(each => each is not "y" | "n" | "c" | "q") {
+    desk.press(key)
+    desk.watch(1)
+    expect desk.app.dialog == :confirm_clear
+    expect desk.app.is_same_as(before) and not desk.session.has_quit()
+  }
+}
+
 test "undoing a clear brings the marks back, even on a route of two stops" {
   var desk = Desk.new()
-  desk.press("4c\rQuay\r1h4cu")
+  desk.press("4cy\rQuay\r1h4cyu")
   expect desk.app.route().stops[0].name == "Quay" and desk.app.policy.marks[0].holds
 }
 
 test "a clear that only takes the marks away doesn't leave their results behind" {
   var desk = Desk.new()
-  desk.press("4c1H+++")
+  desk.press("4cy1H+++")
   desk.watch(10)
   expect desk.app.experiment.yours != desk.app.experiment.baseline
-  desk.press("4c")
+  desk.press("4cy")
   expect desk.app.experiment.now() == 0 and not desk.app.policy.marks[0].holds
-  desk.press("cu")
+  desk.press("cyu")
   expect desk.app.policy.marks[0].holds
 }
 
