@@ -175,14 +175,6 @@ spec fn World.can_drive(self, from: Int, to: Int, seconds: Int) -> Bool {
   from == to or @can_drive(next, to, seconds - @route.stops[from].seconds_to_next)
 }
 
-proof fn World.stops_are_in_order(self, earlier: Int, later: Int) {
-  require 0 <= earlier <= later < @stop_positions.size
-
-  claim @stop_positions[later] - @stop_positions[earlier] >= later - earlier
-
-  if earlier < later { @stops_are_in_order(earlier, later - 1) }
-}
-
 proof fn World.driving_time_is_enough(self, from: Int, to: Int, seconds: Int) {
   require 0 <= from < @route.stops.size, 0 <= to < @route.stops.size
   decreases max(seconds + 1, 0)
@@ -192,7 +184,6 @@ proof fn World.driving_time_is_enough(self, from: Int, to: Int, seconds: Int) {
   }
 
   if seconds < 0 or from == to { return }
-  if from < to { @stops_are_in_order(from + 1, to) } else { @stops_are_in_order(to, from) }
   next = if from == @route.stops.size - 1 { 0 } else { from + 1 }
   @driving_time_is_enough(next, to, seconds - @route.stops[from].seconds_to_next)
 }
