@@ -1,7 +1,7 @@
 # Notes
 
 ## Open questions
-There are none.
+- Should clearing a route that's already just the two blank stops clear the kept policies' points? They behave as the current one's do, which are cleared, but a kept policy changes only when the stops do. For now a clear always counts as replacing the stops, so they're cleared, and `u` brings them back.
 
 ## Rules that must always hold
 1. Both copies get exactly the same passengers at the same times.
@@ -15,11 +15,14 @@ There are none.
 9. Two buses are never putting people off to turn at the same stop at once.
 10. Each "left behind" figure is the number of people left behind in that copy.
 11. Until I answer `y`, asking to clear changes nothing in my route, its file, my policy or the day.
+12. A study's figures are exactly what I'd get by playing each counted day from its start, on the route and policy as they now stand, counting everyone once.
+13. Studying, keeping and dropping never change the live day, my current policy or my route.
+14. A kept policy changes only when the stops do, and its points never move to another stop.
 
 ## Other rules
 The owner has settled these:
 - The loop runs out along a street and back, with its first stop at one end. A bus turns by crossing to the stop that faces it: the second faces the last, and so on. Everyone is put off, even those whose stop it will still reach.
-- Only the route is saved, and only if a file is named. The policy isn't.
+- Only the route is saved, and only if a file is named. The policy isn't, and kept policies last until I quit.
 - A gap is the seconds of driving between two buses. Time that they'll spend at stops isn't guessed at.
 - Anyone whose whole trip is longer with the policy than without is worse off, even by a second. People count under the stop where they first waited.
 - In deciding a turn, another bus is behind by the time that it needs to reach this stop. For one that's crossing, that's the seconds that it has left, plus the drive onward from where it rejoins, and may be more than a lap. Exactly the turning gap is within it.
@@ -29,6 +32,12 @@ The owner has settled these:
 - The file is only read at the start. If an editor or another window changes it after that, it's left alone: the screen says that edits here aren't saved, and the route is printed on quitting. A file that has been removed is written again.
 - `c` on the route's screen asks before it clears, and only `y` clears. Esc, Enter, `n`, `c` and `q` just close the question. Other keys are ignored while it's open, except that Ctrl-C ends the program.
 - Clearing the route clears its holding, skipping and turning points too. Undoing that, or the adding or removing of a stop, puts those points back as they were. Undoing an edit to a field leaves them alone.
+- Through those edits and their undoing, a kept policy's points behave as the current one's do. One that was kept after the edit being undone keeps its points at the stops that remain, which is none for a clear.
+- A study runs days 1 to 20, or to any number from 1 to 200, under the current policy and up to eight kept ones. It works only while its screen is showing, whatever the speed or pause, and the live day stands still meanwhile. Only finished days count.
+- Changing the current policy discards its figures alone. Editing the route discards all figures. Changing screens discards none.
+- A study's averages are over people, not days, and each change is between two rounded averages. A day is helped if its people's total trip time is less than when left alone, and hurt if it's more. Days are listed by the trip change that's shown, worst first, and ties go to the earlier day.
+- A kept policy's name has 1 to 12 characters, and isn't in the list already, where "Current" is too.
+- Enter in the study asks first, as clearing does, if it would lose a current policy that has points and matches no kept one.
 
 And the rest:
 - People turn up at random at a steady rate, and a given day on a given route always brings the same ones. Driving times never vary.
@@ -43,6 +52,13 @@ And the rest:
 - At a stop with several measures, turning comes before skipping, and a bus that does either isn't held there.
 - After a bus skips or turns at a stop, the next one there does neither.
 - A change of policy takes effect at once, though a turn that has begun is finished. The screen says when the results mix two policies.
-- An edit to the route restarts the day, and is saved within half a second. The clock stands still on the route's screen. A turning point that an edit leaves at the end of the line is dropped.
+- An edit to the route restarts the day, and is saved within half a second. The clock stands still on the route's screen. A turning point that an edit or an undo leaves at the end of the line is dropped, and the screen names the stop and any kept policies that lost it.
 - A route has two stops or more, up to 3,600 people an hour at each, draws of 1 to 999, up to 99 buses for up to 999 people each, times of 1 to 3,600 seconds and a day of up to 24 hours.
 - The speed that's shown is the one asked for. A day with millions of trips runs slower.
+- A study plays one day at a time, for whichever policy has finished the fewest. Changing the number of days discards no finished day, and a copy of a policy starts with the original's figures.
+- Spaces around a name are dropped, capitals make it a different name, and a letter with its accents is one character. With eight kept, `k` still opens its box, which says why it takes no name. An empty answer to `d` keeps the number.
+- Two policies match if their points and all three thresholds do.
+- `h`, `s`, `t`, their capitals and `w` select Current in the study, on whichever screen they're pressed. Keeping a policy leaves the selection where it is. The row that's selected in Stops is the selected stop.
+- In Days, the top row is selected until I move. After that the selection stays with its day as others finish.
+- Enter in the study leaves the speed and the pause as they are, as `r` does. At its question, Esc, Enter, `n` and `q` say no.
+- In the table by stop, counts are in thousands from 100,000 (`764k`), and in millions from 10,000,000 (`12M`).
