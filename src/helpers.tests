@@ -1,4 +1,7 @@
+import ./comparison { Comparison }
 import ./demand { Rider }
+import ./experiment { Experiment }
+import ./policy { Policy }
 import ./route { BusCount, Capacity, Route, Service, Stop }
 
 // Six stops, 100 seconds apart. It takes 3 seconds to board and 1 to get off.
@@ -17,4 +20,11 @@ pub fn hexagon(buses: BusCount, capacity: Capacity) -> Route {
 // People who are there when the day begins.
 pub fn crowd(count: Size, origin: Size, destination: Size) -> List<Rider> {
   List.filled(count, Rider { origin, destination, appeared: 0 })
+}
+
+// Plays a day from its start to its end, as the planner could on the live screens.
+pub fn whole_day(route: Route, policy: Policy, day: Int) -> Comparison {
+  var live = Experiment.new(route, day)
+  while not live.is_over() { live.advance(300, policy) }
+  live.compare()
 }
