@@ -12,6 +12,12 @@ fn Times.add(edit self, trip: Trip, now: Size) {
   @riding += trip.riding_time(now)
 }
 
+fn Times.plus(self, other: Times) -> Times {
+  Times { waiting: @waiting + other.waiting, riding: @riding + other.riding }
+}
+
+pub fn Times.whole_trip(self) -> Int { @waiting + @riding }
+
 // The people who gained, or those who lost, and by how many seconds in all.
 pub data Side { riders: Int = 0, large_changes: Int = 0, seconds: Int = 0 }
 
@@ -19,6 +25,14 @@ fn Side.add(edit self, seconds: Int) {
   @riders += 1
   @seconds += seconds
   if seconds >= large_change { @large_changes += 1 }
+}
+
+fn Side.plus(self, other: Side) -> Side {
+  Side {
+    riders: @riders + other.riders,
+    large_changes: @large_changes + other.large_changes,
+    seconds: @seconds + other.seconds,
+  }
 }
 
 // The totals for a group of people.
@@ -44,6 +58,19 @@ fn Tally.add(edit self, yours: Trip, baseline: Trip, now: Size) {
   if baseline.was_left_behind { @left_behind_alone += 1 }
   if yours.was_left_behind { @left_behind += 1 }
   if yours.was_put_off { @put_off += 1 }
+}
+
+pub fn Tally.plus(self, other: Tally) -> Tally {
+  Tally {
+    riders: @riders + other.riders,
+    yours: @yours.plus(other.yours),
+    baseline: @baseline.plus(other.baseline),
+    better: @better.plus(other.better),
+    worse: @worse.plus(other.worse),
+    left_behind_alone: @left_behind_alone + other.left_behind_alone,
+    left_behind: @left_behind + other.left_behind,
+    put_off: @put_off + other.put_off,
+  }
 }
 
 // This is negative if the policy has saved them time.

@@ -1,0 +1,43 @@
+// What a policy's finished days add up to. The days are in order, from day 1.
+import ./comparison { Comparison, Tally }
+import ./look
+
+fn total(tallies: [Tally]) -> Tally {
+  var sum = Tally {}
+  for tally in tallies { sum = sum.plus(tally) }
+  sum
+}
+
+// The people of all the days are one group, so that averages are over people and not days.
+pub fn overall(days: [Comparison]) -> Tally { total(days.map(day => day.overall)) }
+
+pub fn from_stop(days: [Comparison], stop: Size) -> Tally {
+  total(days.map(day => day.by_stop[stop]))
+}
+
+pub fn days_helped(days: [Comparison]) -> Int {
+  days.count(day => day.overall.yours.whole_trip() < day.overall.baseline.whole_trip())
+}
+
+pub fn days_hurt(days: [Comparison]) -> Int {
+  days.count(day => day.overall.yours.whole_trip() > day.overall.baseline.whole_trip())
+}
+
+// The seconds that a policy adds to each average. Each is rounded by itself, so the wait and the
+// ride needn't add up to the trip.
+pub data Changes { wait: Int, ride: Int, trip: Int }
+
+pub fn changes(tally: Tally) -> Changes {
+  Tally { baseline, yours, riders, .. } = tally
+  Changes {
+    wait: look.average_change(baseline.waiting, yours.waiting, riders),
+    ride: look.average_change(baseline.riding, yours.riding, riders),
+    trip: look.average_change(baseline.whole_trip(), yours.whole_trip(), riders),
+  }
+}
+
+// The days' numbers, by the trip change that's shown. Ties go to the earlier day.
+pub fn worst_first(days: [Comparison]) -> List<Int> {
+  losses = days.map(day => changes(day.overall).trip)
+  List.filled_by(days.size, index => index + 1).sorted_by(day => (-losses[day - 1], day))
+}
