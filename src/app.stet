@@ -4,8 +4,9 @@ part editing
 import unicode
 import ./experiment { Experiment }
 import ./fields { Field, StopField }
-import ./policy { Marks, Measure, Policy }
-import ./route { Route, min_stops, new_stop }
+import ./policy { Measure, Policy }
+import ./route { Route, StopChange, min_stops, new_stop }
+import ./study { LostTurn, Study, current_row }
 
 pub const ticks_per_second = 20
 
@@ -26,7 +27,7 @@ pub data App {
   screen: Screen = :loops,
   dialog: Dialog? = none,
   experiment: Experiment,
-  policy: Policy,
+  study: Study,
   // When the policy last changed, if part of the day had already run under another one.
   policy_changed_at: Size? = none,
   day: Int = 1,
@@ -41,12 +42,14 @@ pub data App {
 }
 
 pub fn App.new(route: Route) -> App {
-  App { experiment: Experiment.new(route, 1), policy: Policy.unchanged(route) }
+  App { experiment: Experiment.new(route, 1), study: Study.new(route) }
 }
 
 pub fn App.route(self) -> read Route { @experiment.baseline.route }
 
-pub fn App.tick(edit self) { @experiment.advance(speeds[@speed], @policy) }
+pub fn App.policy(self) -> read Policy { @study.policy(current_row) }
+
+pub fn App.tick(edit self) { @experiment.advance(speeds[@speed], @policy()) }
 
 // The clock stands still on the route's screen, so that she sees the new day from its start.
 pub fn App.is_stopped(self) -> Bool { @is_paused or @screen is :route }
@@ -78,7 +81,7 @@ pub fn App.select_previous(edit self) { @selected_stop = @route().stop_before(@s
 
 pub fn App.toggle(edit self, measure: Measure) {
   if measure.suits(@route(), @selected_stop) {
-    var changed = copy @policy
+    var changed = copy @policy()
     changed.toggle(measure, @selected_stop)
     @change_policy(changed)
   } else {
@@ -87,18 +90,18 @@ pub fn App.toggle(edit self, measure: Measure) {
 }
 
 pub fn App.toggle_everywhere(edit self, measure: Measure) {
-  var changed = copy @policy
+  var changed = copy @policy()
   changed.toggle_everywhere(measure, @route())
   @change_policy(changed)
 }
 
 pub fn App.adjust(edit self, measure: Measure, steps: Int) {
-  var changed = copy @policy
+  var changed = copy @policy()
   changed.adjust(measure, steps)
   @change_policy(changed)
 }
 
-fn App.change_policy(edit self, take changed: Policy) {
-  if changed != @policy and @experiment.now() > 0 { @policy_changed_at = @experiment.now() }
-  @policy = changed
+fn App.change_policy(edit self, changed: Policy) {
+  if changed != @policy() and @experiment.now() > 0 { @policy_changed_at = @experiment.now() }
+  @study.set_current(changed)
 }

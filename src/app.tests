@@ -16,7 +16,7 @@ test "whatever she does, the notice has the time of the day's last real change" 
 ) {
   var app = App.new(sample()), changed_at: Size? = none
   for step in steps {
-    before = copy app.policy
+    before = copy app.policy()
     match step {
       :tick => app.tick()
       :next_stop => app.select_next()
@@ -30,7 +30,7 @@ test "whatever she does, the notice has the time of the day's last real change" 
     }
 
     now = app.experiment.now()
-    if now == 0 { changed_at = none } else if app.policy != before { changed_at = now }
+    if now == 0 { changed_at = none } else if app.policy() != before { changed_at = now }
     expect app.policy_changed_at == changed_at
   }
 }

@@ -22,7 +22,11 @@ pub fn show(edit app: App) {
         app.selected_stop,
         height: :at_most(count),
         stop => {
-          tally_row(app.route().stops[stop].name, app.policy.marks[stop], comparison.by_stop[stop])
+          tally_row(
+            app.route().stops[stop].name,
+            app.policy().marks[stop],
+            comparison.by_stop[stop],
+          )
         },
       )
 

@@ -44,7 +44,7 @@ fn thresholds(edit app: App, selected: Measure) {
   ui.dialog("thresholds", "When to step in", width: :fixed(56), gap: 1, () => {
     count = Measure.all.size
     row = ui.list("measures", count, Int(selected), height: :fixed(count), at => {
-      ui.label(threshold(app.policy, Measure.all[at]))
+      ui.label(threshold(app.policy(), Measure.all[at]))
     })
 
     app.dialog = :thresholds(Measure.all[row])

@@ -10,8 +10,8 @@ pub data Entry {
   was_refused: Bool = false,
 }
 
-// The route before an edit, with the policy's marks for its stops if the edit changed those too.
-pub data Earlier { route: Route, marks: List<Marks>? }
+// The route before an edit, and what the edit did to the stops, unless it only changed a field.
+pub data Earlier { route: Route, change: StopChange? }
 
 // An empty entry keeps the field as it is.
 pub fn App.submit(edit self, entry: Entry) {
@@ -22,7 +22,7 @@ pub fn App.submit(edit self, entry: Entry) {
       return
     }
 
-    if changed != @route() { @change_route(changed, none) }
+    if changed != @route() { @change_field(changed) }
   }
 
   @dialog = none
@@ -40,10 +40,8 @@ pub fn App.add_stop(edit self) {
 
   // allow(slow-guard): the name is only a few bytes long.
   changed.stops.insert(at, new_stop("Stop {changed.stops.size + 1}"))
-  @change_route(changed, @policy.marks)
-  @policy.marks.insert(at, Marks {})
+  @change_stops(changed, :added(at))
   @selected_stop = at
-  @fit_to_stops()
   @dialog = :entry(Entry { field: :of_stop(at, :label), is_new_stop: true })
 }
 
@@ -55,16 +53,14 @@ pub fn App.remove_stop(edit self) {
 
   var changed = copy @route()
   changed.stops.remove(@selected_stop)
-  @change_route(changed, @policy.marks)
-  @policy.marks.remove(@selected_stop)
-  @fit_to_stops()
+  @change_stops(changed, :removed(@selected_stop))
 }
 
 // Leaves the smallest route there can be, to build on.
 pub fn App.clear_route(edit self) {
   cleared = Route { stops: [new_stop("Stop 1"), new_stop("Stop 2")], service: @route().service }
-  marks = replace(edit @policy.marks, Policy.unchanged(cleared).marks)
-  if cleared != @route() or marks != @policy.marks { @change_route(cleared, marks) }
+  has_points = @study.rows.any(row => row.trial.policy.has_points())
+  if cleared != @route() or has_points { @change_stops(cleared, :cleared) }
   @selected_stop = 0
 }
 
@@ -74,24 +70,32 @@ pub fn App.undo(edit self) {
     return
   }
 
-  if earlier.marks is some(marks) { @policy.marks = marks }
   @start_day(earlier.route)
-  @fit_to_stops()
+  if earlier.change is none {
+    @study.change_field(earlier.route)
+  } else {
+    lost = @study.undo_stops(earlier.route)
+    @fit_to_stops(lost)
+  }
 }
 
-fn App.change_route(edit self, changed: Route, take marks_to_restore: List<Marks>?) {
-  @history.push(Earlier { route: @route(), marks: marks_to_restore })
+fn App.change_field(edit self, changed: Route) {
+  @history.push(Earlier { route: @route(), change: none })
   @start_day(changed)
+  @study.change_field(changed)
 }
 
-// Adding or removing a stop moves the far end of the line, perhaps onto a turning point.
-fn App.fit_to_stops(edit self) {
+fn App.change_stops(edit self, changed: Route, change: StopChange) {
+  @history.push(Earlier { route: @route(), change })
+  @start_day(changed)
+  lost = @study.change_stops(changed, change)
+  @fit_to_stops(lost)
+}
+
+fn App.fit_to_stops(edit self, lost: [LostTurn]) {
   @selected_stop = min(@selected_stop, @route().stops.size - 1)
-  for stop in 0..@route().stops.size {
-    if @policy.marks[stop].turns and not @route().can_turn_at(stop) {
-      @policy.marks[stop].turns = false
-      @warning =
-        "Buses no longer turn early at {@route().stops[stop].name}: it's the end of the line."
-    }
+  for turn in lost {
+    @warning =
+      "Buses no longer turn early at {@route().stops[turn.stop].name}: it's the end of the line."
   }
 }

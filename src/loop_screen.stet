@@ -48,7 +48,7 @@ fn both_copies(app: App) {
   // The loops are the same size, so that buses in the same place are drawn in the same place.
   ui.with_size((_, rows) => {
     ui.column(height: :fixed(rows / 2), () => {
-      one_copy(look.yours_title, app.experiment.yours, app.policy, app.selected_stop)
+      one_copy(look.yours_title, app.experiment.yours, app.policy(), app.selected_stop)
     })
 
     ui.column(height: :fixed(rows / 2), () => {

@@ -1,6 +1,6 @@
 // The planner's changes, and the decisions that follow from them.
 import ./gaps { Gaps }
-import ./route { Capacity, Route, Seconds }
+import ./route { Capacity, Route, Seconds, StopChange }
 
 pub type Measure = hold | skip | turn
 
@@ -45,6 +45,8 @@ pub fn Policy.unchanged(route: Route) -> Policy {
   Policy { marks: List.filled(route.stops.size, Marks {}) }
 }
 
+pub fn Policy.has_points(self) -> Bool { @marks.any(marks => marks != Marks {}) }
+
 pub fn Policy.toggle(edit self, measure: Measure, stop: Size) {
   @marks[stop].set(measure, not @marks[stop].has(measure))
 }
@@ -63,6 +65,18 @@ pub fn Policy.adjust(edit self, measure: Measure, steps: Int) {
     :skip => @crowded_at = Percent.of(@crowded_at + 5 * steps) else return
     :turn => @turn_gap = Seconds.of(@turn_gap + 10 * steps) else return
   }
+}
+
+// The marks for the route that a change has made. Each stop that remains keeps its own.
+pub fn Policy.marks_after(self, change: StopChange, route: Route) -> List<Marks> {
+  var marks = copy @marks
+  match change {
+    :added(at) => marks.insert(at, Marks {})
+    :removed(at) => { marks.remove(at) }
+    :cleared => marks = Policy.unchanged(route).marks
+  }
+
+  marks
 }
 
 // Whether a bus that's ready to leave should stay for another second.

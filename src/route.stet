@@ -45,6 +45,9 @@ pub data Route { stops: Stops, service: Service = Service {} }
 
 pub Route is Json { is_saved = true }
 
+// An edit that changes which stops there are.
+pub type StopChange = added(at: Size) | removed(at: Size) | cleared
+
 // The seconds that it takes to drive from the first stop to this one.
 pub fn Route.position_of(self, stop: Size) -> Int {
   @stops[..stop].sum(each => Int(each.seconds_to_next))

@@ -14,7 +14,7 @@ pub type Trial {
   unfinished: Experiment? = none,
 }
 
-pub fn Trial.new(route: Route, policy: Policy) -> Trial { Trial { route, policy } }
+pub fn Trial.new(take route: Route, take policy: Policy) -> Trial { Trial { route, policy } }
 
 pub fn Trial.is_mid_day(self) -> Bool { @unfinished is not none }
 
@@ -25,6 +25,4 @@ pub fn Trial.play(edit self, seconds: Size) {
   if today.is_over() { @days.push(today.compare()) } else { @unfinished = today }
 }
 
-pub fn Trial.without_unfinished_day(self) -> Trial {
-  Trial { route: @route, policy: @policy, days: @days }
-}
+pub fn Trial.give_up_day(edit self) { @unfinished = none }

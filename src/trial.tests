@@ -23,7 +23,7 @@ test "a day that was given up is played again from its start" {
   var trial = holding_everywhere()
   trial.play(1_000_000)
   trial.play(1000)
-  trial = trial.without_unfinished_day()
+  trial.give_up_day()
   expect not trial.is_mid_day()
   trial.play(1_000_000)
   expect trial.days == [1, 2].map(day => whole_day(trial.route, trial.policy, day))

@@ -77,14 +77,14 @@ test "a hold is announced" {
 test "h toggles the selected stop, and H all of them" {
   var desk = Desk.new()
   desk.press("{right}h{left}{left}h")
-  expect desk.app.policy.marks[1].holds and desk.app.policy.marks[11].holds
+  expect desk.app.policy().marks[1].holds and desk.app.policy().marks[11].holds
   expect desk.screen().count("─H─") == 2
   desk.press("h")
-  expect desk.app.policy.marks.count(marks => marks.holds) == 1
+  expect desk.app.policy().marks.count(marks => marks.holds) == 1
   desk.press("H")
-  expect desk.app.policy.marks.all(marks => marks.holds)
+  expect desk.app.policy().marks.all(marks => marks.holds)
   desk.press("H")
-  expect desk.app.policy == Desk.new().app.policy
+  expect desk.app.policy() == Desk.new().app.policy()
 }
 
 test "the clock can be paused, sped up and slowed" {
@@ -123,12 +123,12 @@ test "s lets crowded buses skip the selected stop" {
 test "t turns buses at the selected stop, unless it's the end of the line" {
   var desk = Desk.new()
   desk.press("t")
-  expect desk.screen().contains("end of the line") and not desk.app.policy.marks[0].turns
+  expect desk.screen().contains("end of the line") and not desk.app.policy().marks[0].turns
   desk.press("{right.repeat(4)}t+")
   desk.watch_for(:turn)
   expect desk.screen().contains("↕")
   desk.press("T")
-  expect desk.app.policy.marks.count(marks => marks.turns) == 10
+  expect desk.app.policy().marks.count(marks => marks.turns) == 10
 }
 
 fn Desk.finish_day(edit self) {
@@ -400,7 +400,7 @@ test "w adjusts the thresholds, which stay in range" {
   desk.press("w{right}{down}{right.repeat(20)}{down}{left.repeat(20)}")
   expect desk.screen().contains("at most 1:40") and desk.screen().contains("100% full")
   desk.press("w")
-  policy = desk.app.policy
+  policy = desk.app.policy()
   expect (policy.max_hold, policy.crowded_at, policy.turn_gap) == (100, 100, 10)
   expect desk.app.dialog is none and desk.app.selected_stop == 0
 }
@@ -408,7 +408,7 @@ test "w adjusts the thresholds, which stay in range" {
 test "a threshold can be lowered, and the policy lasts into the next day" {
   var desk = Desk.new()
   desk.press("hw{left.repeat(20)}{down}{left}wrn")
-  policy = desk.app.policy
+  policy = desk.app.policy()
   expect (policy.max_hold, policy.crowded_at) == (10, 55) and policy.marks[0].holds
 }
 
@@ -463,11 +463,11 @@ test "a number that's out of range is asked for again" {
 test "marks stay with their stops, and an undo brings both back" {
   var desk = Desk.new()
   desk.press("h{right}{right}s{left}{left}4x")
-  expect desk.app.route().stops[1].name == "Station" and desk.app.policy.marks[1].skips
-  expect not desk.app.policy.marks[0].holds
+  expect desk.app.route().stops[1].name == "Station" and desk.app.policy().marks[1].skips
+  expect not desk.app.policy().marks[0].holds
   desk.press("u")
   expect desk.app.route() == sample()
-  expect desk.app.policy.marks[0].holds and desk.app.policy.marks[2].skips
+  expect desk.app.policy().marks[0].holds and desk.app.policy().marks[2].skips
 }
 
 // On the route's screen, a minute into a day with a hold at every stop.
@@ -483,7 +483,7 @@ fn desk_with_work_to_lose() -> Desk {
 fn App.is_same_as(self, other: App) -> Bool {
   @experiment.yours == other.experiment.yours
     and @experiment.baseline == other.experiment.baseline
-    and @policy == other.policy
+    and @policy() == other.policy()
     and @history == other.history
     and (@day, @speed, @is_paused, @screen)
       == (other.day, other.speed, other.is_paused, other.screen)
@@ -507,12 +507,12 @@ test "c asks before it clears, and saying no changes nothing" {
 
 test "y clears the route and its marks, and u brings them back" {
   var desk = desk_with_work_to_lose()
-  policy = copy desk.app.policy
+  policy = copy desk.app.policy()
   desk.press("cy")
   expect desk.app.route().stops.map(stop => "{stop.name}") == ["Stop 1", "Stop 2"]
-  expect desk.app.dialog is none and not desk.app.policy.marks.any(marks => marks.holds)
+  expect desk.app.dialog is none and not desk.app.policy().marks.any(marks => marks.holds)
   desk.press("u")
-  expect desk.app.route() == sample() and desk.app.policy == policy
+  expect desk.app.route() == sample() and desk.app.policy() == policy
 }
 
 test "the question has the route's own number of stops, and y does nothing without it" {
@@ -539,7 +539,7 @@ test "every other key is ignored while the question is open, even if it can't be
 test "undoing a clear brings the marks back, even on a route of two stops" {
   var desk = Desk.new()
   desk.press("4cy\rQuay\r1h4cyu")
-  expect desk.app.route().stops[0].name == "Quay" and desk.app.policy.marks[0].holds
+  expect desk.app.route().stops[0].name == "Quay" and desk.app.policy().marks[0].holds
 }
 
 test "a clear that only takes the marks away doesn't leave their results behind" {
@@ -548,21 +548,21 @@ test "a clear that only takes the marks away doesn't leave their results behind"
   desk.watch(10)
   expect desk.app.experiment.yours != desk.app.experiment.baseline
   desk.press("4cy")
-  expect desk.app.experiment.now() == 0 and not desk.app.policy.marks[0].holds
+  expect desk.app.experiment.now() == 0 and not desk.app.policy().marks[0].holds
   desk.press("cyu")
-  expect desk.app.policy.marks[0].holds
+  expect desk.app.policy().marks[0].holds
 }
 
 test "undoing an edit to a field keeps the marks that were set since" {
   var desk = Desk.new()
   desk.press("4\rQuay\r1h4u")
-  expect desk.app.route() == sample() and desk.app.policy.marks[0].holds
+  expect desk.app.route() == sample() and desk.app.policy().marks[0].holds
 }
 
 test "a turning point that becomes the end of the line is dropped, and she's told" {
   var desk = Desk.new()
   desk.press("{right}t{left}4x")
-  expect not desk.app.policy.marks[0].turns
+  expect not desk.app.policy().marks[0].turns
   expect desk.screen().contains("no longer turn early at Elm Park")
 }
 
@@ -570,13 +570,13 @@ test "a new stop has no marks, and those after it keep theirs" {
   var desk = Desk.new()
   desk.press("{right}h{left}4a\r\r\r\r")
   expect desk.app.route().stops[2].name == "Elm Park"
-  expect desk.app.policy.marks[..4].map(marks => marks.holds) == [false, false, true, false]
+  expect desk.app.policy().marks[..4].map(marks => marks.holds) == [false, false, true, false]
 }
 
 test "a new stop can make a turning point the end of the line too" {
   var desk = Desk.new()
   desk.press("{right.repeat(5)}t{left}4a\r\r\r\r")
-  expect not desk.app.policy.marks.any(marks => marks.turns)
+  expect not desk.app.policy().marks.any(marks => marks.turns)
   expect desk.screen().contains("no longer turn early at Mill Lane")
 }
 
@@ -613,7 +613,7 @@ test "no keys or window size can break a screen" (actions: List<Action>) {
 
     _ = desk.screen()
     expect desk.app.selected_stop < desk.app.route().stops.size
-    expect desk.app.policy.marks.size == desk.app.route().stops.size
+    expect desk.app.policy().marks.size == desk.app.route().stops.size
   }
 }
 

@@ -1,0 +1,98 @@
+// The planner's policies, and what each has done so far over the days that she's studying.
+import ./comparison { Comparison }
+import ./policy { Marks, Policy }
+import ./route { Route, StopChange }
+import ./trial { Trial }
+
+pub type DayCount = Int where 1 <= it <= 200
+
+// The policy that the live day runs.
+pub const current_row: Size = 0
+
+pub data Row {
+  name: Text,
+  trial: Trial,
+  // Its points before each change to the stops that it has been through, for undoing those.
+  earlier_marks: List<List<Marks>> = [],
+}
+
+pub type Study { pub readonly rows: List<Row>, pub readonly day_count: DayCount = 20 }
+
+pub fn Study.new(route: Route) -> Study {
+  Study { rows: [Row { name: "Current", trial: Trial.new(route, Policy.unchanged(route)) }] }
+}
+
+pub fn Study.policy(self, row: Size) -> read Policy { @rows[row].trial.policy }
+
+pub fn Study.set_current(edit self, policy: Policy) {
+  edit trial = @rows[current_row].trial
+  if policy != trial.policy { trial = Trial.new(trial.route, policy) }
+}
+
+// Days that were finished for a longer study stay, but don't count.
+pub fn Study.counted_days(self, row: Size) -> [Comparison] {
+  @rows[row].trial.days.first_items(@day_count)
+}
+
+pub fn Study.set_day_count(edit self, count: DayCount) {
+  @day_count = count
+  for edit row in @rows {
+    if row.trial.days.size >= count { row.trial.give_up_day() }
+  }
+}
+
+pub fn Study.is_finished(self) -> Bool { @rows.all(row => row.trial.days.size >= @day_count) }
+
+// Plays up to this much of one day. A day that has begun is finished first, so that only one day's
+// people are ever in memory. Then the policy that's furthest behind has its turn.
+pub fn Study.work(edit self, seconds: Size) {
+  if @is_finished() { return }
+  next = @rows.find_min_by(row => (not row.trial.is_mid_day(), row.trial.days.size))
+    else panic("there's always a current policy")
+  @rows[next].trial.play(seconds)
+}
+
+// Follows an edit that leaves every stop in its place.
+pub fn Study.change_field(edit self, route: Route) {
+  for edit row in @rows { row.trial = Trial.new(route, row.trial.policy) }
+}
+
+// A turning point that was dropped, because it was left at an end of the line.
+pub data LostTurn { row: Size, stop: Size }
+
+pub fn Study.change_stops(edit self, route: Route, change: StopChange) -> List<LostTurn> {
+  var lost = List<LostTurn>()
+  for at, edit row in @rows {
+    row.earlier_marks.push(row.trial.policy.marks)
+    marks = row.trial.policy.marks_after(change, route)
+    for stop in row.start_over(route, marks) { lost.push(LostTurn { row: at, stop }) }
+  }
+
+  lost
+}
+
+// Goes back to `route`, which is the one from before the latest change to the stops.
+pub fn Study.undo_stops(edit self, route: Route) -> List<LostTurn> {
+  var lost = List<LostTurn>()
+  for at, edit row in @rows {
+    marks = row.earlier_marks.pop() else panic("the current policy has been through every change")
+    for stop in row.start_over(route, marks) { lost.push(LostTurn { row: at, stop }) }
+  }
+
+  lost
+}
+
+// Adding or removing a stop moves the far end of the line, perhaps onto a turning point. Returns
+// the stops where one is dropped for that.
+fn Row.start_over(edit self, route: Route, take marks: List<Marks>) -> List<Size> {
+  var ends = List<Size>()
+  for stop, edit here in marks {
+    if here.turns and not route.can_turn_at(stop) {
+      here.turns = false
+      ends.push(stop)
+    }
+  }
+
+  @trial = Trial.new(route, Policy { ..@trial.policy, marks })
+  ends
+}
