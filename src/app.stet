@@ -1,12 +1,12 @@
 // The state of the interface, and what the planner can do to it. It knows nothing about the screen.
-part editing
+part editing, studying
 
 import unicode
 import ./experiment { Experiment }
 import ./fields { Field, StopField }
 import ./policy { Measure, Policy }
 import ./route { Route, StopChange, min_stops, new_stop }
-import ./study { LostTurn, Study, current_row }
+import ./study { DayCount, LostTurn, Study, current_row }
 
 pub const ticks_per_second = 20
 
@@ -19,9 +19,15 @@ pub table Screen | title: Str  | key: Char {
   people         | "Worse off" | '3'
   route          | "Route"     | '4'
   chart          | "Chart"     | '5'
+  study          | "Study"     | '6'
 }
 
-pub type Dialog = help | thresholds(selected: Measure) | entry(Entry) | confirm_clear
+pub type Dialog =
+  | help
+  | thresholds(selected: Measure)
+  | entry(Entry)
+  | confirm_clear
+  | day_count(Answer)
 
 pub data App {
   screen: Screen = :loops,
@@ -33,6 +39,7 @@ pub data App {
   day: Int = 1,
   selected_stop: Size = 0,
   selected_person: Size = 0,
+  selected_policy: Size = current_row,
   route_column: Size = 0,
   service_row: Size = 0,
   history: List<Earlier> = [],
@@ -51,8 +58,9 @@ pub fn App.policy(self) -> read Policy { @study.policy(current_row) }
 
 pub fn App.tick(edit self) { @experiment.advance(speeds[@speed], @policy()) }
 
-// The clock stands still on the route's screen, so that she sees the new day from its start.
-pub fn App.is_stopped(self) -> Bool { @is_paused or @screen is :route }
+// The clock stands still on the route's screen, so that she sees the new day from its start,
+// and on the study's.
+pub fn App.is_stopped(self) -> Bool { @is_paused or @screen is :route | :study }
 
 pub fn App.is_running(self) -> Bool { not @is_stopped() and not @experiment.is_over() }
 

@@ -6,12 +6,10 @@ import ./comparison { Side, Tally, large_change }
 import ./look { cell }
 import ./policy { Marks }
 
-const max_width = 96
-
 pub fn show(edit app: App) {
   comparison = app.experiment.compare()
   ui.with_size((columns, _) => {
-    width = min(columns, max_width)
+    width = min(columns, look.max_table_width)
     row_width = max(width - 1, 0)  // The list keeps a column for its scroll bar.
     ui.column(width: :fixed(width), () => {
       ui.column(width: :fixed(row_width), headings)

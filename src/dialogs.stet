@@ -1,6 +1,6 @@
 // The boxes that open over a screen.
 import extra/term_ui as ui
-import ./app { App, Entry }
+import ./app { Answer, App, Entry }
 import ./fields
 import ./look { hints }
 import ./policy { Measure, Policy }
@@ -29,6 +29,7 @@ pub fn show(edit app: App) {
     :thresholds(selected) => thresholds(edit app, selected)
     :entry(entry) => field_entry(edit app, entry)
     :confirm_clear => confirm_clear(edit app)
+    :day_count(answer) => day_count(edit app, answer)
   }
 }
 
@@ -82,6 +83,24 @@ fn field_entry(edit app: App, take entry: Entry) {
     if is_submitted { app.submit(entry) }
     if ui.is_pressed(:escape) { app.dialog = none }
   })
+}
+
+fn day_count(edit app: App, take answer: Answer) {
+  ui.dialog("day count", "Days to study", width: :fixed(58), () => {
+    is_submitted = ask("How many days, from 1 to 200", edit answer, "{app.study.day_count}")
+    app.dialog = :day_count(answer)
+    if is_submitted { app.submit_day_count(answer.typed) }
+    if ui.is_pressed(:escape) { app.dialog = none }
+  })
+}
+
+// Returns true when she presses Enter.
+fn ask(prompt: Str, edit answer: Answer, placeholder: Str = "") -> Bool {
+  ui.label(prompt)
+  is_submitted = ui.text_input("answer", edit answer.typed, placeholder)
+  ui.label(answer.refusal, style: look.alarm)
+  hints([("enter", "accept"), ("esc", "cancel")])
+  is_submitted
 }
 
 fn confirm_clear(edit app: App) {

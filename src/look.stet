@@ -10,6 +10,8 @@ pub const gain = Style { color: :green }
 pub const loss = Style { color: :red }
 pub const alarm = Style { color: :red, bold: true }
 
+pub const max_table_width = 96
+
 pub const yours_title = "With your policy"
 pub const baseline_title = "Left alone"
 

@@ -10,11 +10,16 @@ import ./loop_screen
 import ./people_screen
 import ./policy { Measure }
 import ./route_screen
+import ./study_screen
 
 const warning_time = 4s
 
+// What the screens' names leave of 80 columns.
+const status_width = 26
+
 pub fn show(edit app: App) {
   if app.is_running() and ui.every("tick", 1s / ticks_per_second) { app.tick() }
+  if app.is_studying() and ui.every("study", 1ms) { study_screen.work(edit app) }
 
   header(edit app)
   match app.screen {
@@ -23,6 +28,7 @@ pub fn show(edit app: App) {
     :people => people_screen.show(edit app)
     :route => route_screen.show(edit app)
     :chart => chart_screen.show(app)
+    :study => study_screen.show(edit app)
   }
 
   if app.screen is not :route { policy_keys(edit app) }
@@ -31,10 +37,10 @@ pub fn show(edit app: App) {
 }
 
 fn header(edit app: App) {
-  ui.row(() => {
+  ui.row(gap: 1, () => {
     for screen in Screen.all {
       style = if screen == app.screen { Style { reverse: true, bold: true } } else { look.muted }
-      ui.label(" {screen.key} {screen.title} ", style: style)
+      ui.label("{screen.key} {screen.title}", style: style)
       if ui.is_pressed(:char(screen.key)) { app.screen = screen }
     }
 
@@ -53,7 +59,8 @@ fn status(app: App) -> Text {
     "last riders"
   }
 
-  "Day {app.day}  {look.clock(app.experiment.now())}  {pace}"
+  roomy = "Day {app.day}  {look.clock(app.experiment.now())}  {pace}"
+  if roomy.char_count() <= status_width { roomy } else { roomy.replace("  ", " ") }
 }
 
 // The keys that toggle a measure at the selected stop, and at every stop.

@@ -1,31 +1,7 @@
+import ./desk { Desk, down, left, right, up }
 import ./fields { ServiceField }
 import ./route { Stop, sample }
 import ./trip { Trip }
-
-// A planner at a terminal of 80 by 24.
-type Desk { app: App, session: ui.Session }
-
-fn Desk.new() -> Desk {
-  var desk = Desk { app: App.new(sample()), session: ui.Session.new((80, 24)) }
-  _ = desk.screen()
-  desk
-}
-
-fn Desk.screen(edit self) -> Text {
-  @session.render((edit provider) => with ui.View = edit provider { show(edit @app) }).text()
-}
-
-fn Desk.press(edit self, keys: Str) {
-  @session.send_keys(keys)
-  _ = @screen()
-}
-
-fn Desk.watch(edit self, ticks: Size) {
-  for _ in 0..ticks {
-    @session.advance(1s / ticks_per_second)
-    _ = @screen()
-  }
-}
 
 // Watches until the policy has a bus do this.
 fn Desk.watch_for(edit self, measure: Measure) {
@@ -34,11 +10,6 @@ fn Desk.watch_for(edit self, measure: Measure) {
     @watch(1)
   }
 }
-
-const up = "\x1b[A"
-const down = "\x1b[B"
-const right = "\x1b[C"
-const left = "\x1b[D"
 
 test "the buses bunch while she watches, unless she holds them" {
   var desk = Desk.new()
@@ -129,19 +100,6 @@ test "t turns buses at the selected stop, unless it's the end of the line" {
   expect desk.screen().contains("↕")
   desk.press("T")
   expect desk.app.policy().marks.count(marks => marks.turns) == 10
-}
-
-fn Desk.finish_day(edit self) {
-  @press("+++++")
-  while @app.is_running() { @watch(1) }
-}
-
-// The words of the line that begins with this text.
-fn Desk.row(edit self, start: Str) -> List<Text> {
-  screen = @screen()
-  line =
-    screen.lines().first_where(each => each.starts_with(start)) else panic("there's no such row")
-  line.words().map(word => "{word}")
 }
 
 fn mean(seconds: [Int]) -> Int {
@@ -627,4 +585,14 @@ test "on a long route, the ends and the selected stop are still named" {
     and screen.contains("Street 17")
     and screen.contains("Street 30")
   expect not screen.contains("…")
+}
+
+test "the top line fits, even late in a long day with a high number" {
+  var desk = Desk.new()
+  (hours, status) = each((3, "Day 200  3h00  all arrived"), (24, "Day 200 24h00 all arrived"))
+  desk.press("4cy{right}\r0\r{down}\r0\r{set_service(:hours, hours)}{"n".repeat(199)}")
+  desk.finish_day()
+  top = desk.screen().lines()[0]
+  expect top.starts_with("1 Loops 2 Compare 3 Worse off 4 Route 5 Chart 6 Study ")
+  expect top.ends_with(status)
 }

@@ -1,0 +1,47 @@
+import extra/term_ui as ui
+import ./app { App, ticks_per_second }
+import ./route { sample }
+import ./view
+
+// A planner at a terminal of 80 by 24.
+pub data Desk { app: App, session: ui.Session }
+
+pub fn Desk.new() -> Desk {
+  var desk = Desk { app: App.new(sample()), session: ui.Session.new((80, 24)) }
+  _ = desk.screen()
+  desk
+}
+
+pub fn Desk.screen(edit self) -> Text {
+  @session.render((edit provider) => with ui.View = edit provider { view.show(edit @app) }).text()
+}
+
+pub fn Desk.press(edit self, keys: Str) {
+  @session.send_keys(keys)
+  _ = @screen()
+}
+
+pub fn Desk.watch(edit self, ticks: Size) {
+  for _ in 0..ticks {
+    @session.advance(1s / ticks_per_second)
+    _ = @screen()
+  }
+}
+
+pub const up = "\x1b[A"
+pub const down = "\x1b[B"
+pub const right = "\x1b[C"
+pub const left = "\x1b[D"
+
+pub fn Desk.finish_day(edit self) {
+  @press("+++++")
+  while @app.is_running() { @watch(1) }
+}
+
+// The words of the line that begins with this text.
+pub fn Desk.row(edit self, start: Str) -> List<Text> {
+  screen = @screen()
+  line =
+    screen.lines().first_where(each => each.starts_with(start)) else panic("there's no such row")
+  line.words().map(word => "{word}")
+}

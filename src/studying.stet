@@ -1,0 +1,20 @@
+// What the planner can do on the study's screen.
+part of app
+
+// What she's typing in reply to a question, and why her last reply was refused.
+pub data Answer { typed: Text = "", refusal: Text = "" }
+
+pub fn App.is_studying(self) -> Bool { @screen is :study and not @study.is_finished() }
+
+pub fn App.study_for(edit self, seconds: Size) { @study.work(seconds) }
+
+// An empty answer keeps the number as it is.
+pub fn App.submit_day_count(edit self, typed: Str) {
+  @dialog = none
+  text = unicode.trim(typed)
+  if text.to_int() is some(number) and DayCount.of(number) is some(count) {
+    @study.set_day_count(count)
+  } else if not text.is_empty() {
+    @dialog = :day_count(Answer { refusal: "That isn't a whole number from 1 to 200." })
+  }
+}
