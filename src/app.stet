@@ -6,7 +6,7 @@ import ./experiment { Experiment }
 import ./fields { Field, StopField }
 import ./policy { Measure, Policy }
 import ./route { Route, StopChange, min_stops, new_stop }
-import ./study { DayCount, LostTurn, Study, current_row }
+import ./study { DayCount, LostTurn, Refusal, Study, current_row }
 
 pub const ticks_per_second = 20
 
@@ -28,6 +28,7 @@ pub type Dialog =
   | entry(Entry)
   | confirm_clear
   | day_count(Answer)
+  | name(Answer)
 
 pub data App {
   screen: Screen = :loops,

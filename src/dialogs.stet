@@ -4,6 +4,7 @@ import ./app { Answer, App, Entry }
 import ./fields
 import ./look { hints }
 import ./policy { Measure, Policy }
+import ./study { max_name_length }
 
 const help_text = """
   A late bus finds more people, loads for longer and falls further behind.
@@ -30,6 +31,7 @@ pub fn show(edit app: App) {
     :entry(entry) => field_entry(edit app, entry)
     :confirm_clear => confirm_clear(edit app)
     :day_count(answer) => day_count(edit app, answer)
+    :name(answer) => policy_name(edit app, answer)
   }
 }
 
@@ -90,6 +92,15 @@ fn day_count(edit app: App, take answer: Answer) {
     is_submitted = ask("How many days, from 1 to 200", edit answer, "{app.study.day_count}")
     app.dialog = :day_count(answer)
     if is_submitted { app.submit_day_count(answer.typed) }
+    if ui.is_pressed(:escape) { app.dialog = none }
+  })
+}
+
+fn policy_name(edit app: App, take answer: Answer) {
+  ui.dialog("name", "Keep the current policy", width: :fixed(58), () => {
+    is_submitted = ask("A name of 1 to {max_name_length} characters", edit answer)
+    app.dialog = :name(answer)
+    if is_submitted { app.keep(answer.typed) }
     if ui.is_pressed(:escape) { app.dialog = none }
   })
 }

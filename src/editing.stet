@@ -71,11 +71,11 @@ pub fn App.undo(edit self) {
   }
 
   @start_day(earlier.route)
-  if earlier.change is none {
-    @study.change_field(earlier.route)
-  } else {
-    lost = @study.undo_stops(earlier.route)
+  if earlier.change is some(change) {
+    lost = @study.undo_stops(earlier.route, change)
     @fit_to_stops(lost)
+  } else {
+    @study.change_field(earlier.route)
   }
 }
 
@@ -94,8 +94,14 @@ fn App.change_stops(edit self, changed: Route, change: StopChange) {
 
 fn App.fit_to_stops(edit self, lost: [LostTurn]) {
   @selected_stop = min(@selected_stop, @route().stops.size - 1)
-  for turn in lost {
-    @warning =
-      "Buses no longer turn early at {@route().stops[turn.stop].name}: it's the end of the line."
+  var sentences = List<Text>()
+  for stop, turns in lost.group_by(turn => turn.stop) {
+    names = turns.map(turn => "\"{@study.rows[turn.row].name}\"").join(", ")
+    under = if turns.all(turn => turn.row == current_row) { "" } else { " in {names}" }
+    sentences.push(
+      "Buses no longer turn early at {@route().stops[stop].name}{under}: it's the end of the line."
+    )
   }
+
+  if not sentences.is_empty() { @warning = sentences.join(" ") }
 }

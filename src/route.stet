@@ -48,6 +48,14 @@ pub Route is Json { is_saved = true }
 // An edit that changes which stops there are.
 pub type StopChange = added(at: Size) | removed(at: Size) | cleared
 
+pub fn StopChange.undone(self) -> StopChange {
+  match self {
+    :added(at) => :removed(at)
+    :removed(at) => :added(at)
+    :cleared => :cleared  // Either way, no stop remains.
+  }
+}
+
 // The seconds that it takes to drive from the first stop to this one.
 pub fn Route.position_of(self, stop: Size) -> Int {
   @stops[..stop].sum(each => Int(each.seconds_to_next))

@@ -1,4 +1,5 @@
 // The planner's policies, and what each has done so far over the days that she's studying.
+import unicode
 import ./comparison { Comparison }
 import ./policy { Marks, Policy }
 import ./route { Route, StopChange }
@@ -6,7 +7,10 @@ import ./trial { Trial }
 
 pub type DayCount = Int where 1 <= it <= 200
 
-// The policy that the live day runs.
+pub const max_kept = 8
+pub const max_name_length = 12
+
+// The policy that the live day runs. The kept ones follow it, oldest first.
 pub const current_row: Size = 0
 
 pub data Row {
@@ -27,6 +31,40 @@ pub fn Study.policy(self, row: Size) -> read Policy { @rows[row].trial.policy }
 pub fn Study.set_current(edit self, policy: Policy) {
   edit trial = @rows[current_row].trial
   if policy != trial.policy { trial = Trial.new(trial.route, policy) }
+}
+
+pub table Refusal | reason: Str {
+  full            | "You've kept {max_kept} policies already. Drop one first."
+  blank           | "The name can't be blank."
+  long            | "That name is longer than {max_name_length} characters."
+  taken           | "That name is in the list already."
+}
+
+pub fn Study.is_full(self) -> Bool { @rows.size > max_kept }
+
+fn Study.refusal(self, name: Str) -> Refusal? {
+  if @is_full() { return :full }
+  if name.is_empty() { return :blank }
+  if unicode.grapheme_count(name) > max_name_length { return :long }
+  if @rows.any(row => row.name == name) { return :taken }
+  none
+}
+
+// Keeps a copy of the current policy, or says why not.
+pub fn Study.keep(edit self, typed: Str) -> Refusal? {
+  name = unicode.nfc(unicode.trim(typed))
+  refusal = @refusal(name)
+  if refusal is none {
+    @rows.push(Row { name, trial: @rows[current_row].trial.finished_part() })
+  }
+
+  refusal
+}
+
+pub fn Study.drop_kept(edit self, row: Size) {
+  require row != current_row
+
+  @rows.remove(row)
 }
 
 // Days that were finished for a longer study stay, but don't count.
@@ -71,11 +109,13 @@ pub fn Study.change_stops(edit self, route: Route, change: StopChange) -> List<L
   lost
 }
 
-// Goes back to `route`, which is the one from before the latest change to the stops.
-pub fn Study.undo_stops(edit self, route: Route) -> List<LostTurn> {
+// Goes back to `route`, which is the one from before the latest change to the stops. A policy that
+// was kept since then has no earlier points to go back to, so it keeps those at the stops that
+// remain.
+pub fn Study.undo_stops(edit self, route: Route, change: StopChange) -> List<LostTurn> {
   var lost = List<LostTurn>()
   for at, edit row in @rows {
-    marks = row.earlier_marks.pop() else panic("the current policy has been through every change")
+    marks = row.earlier_marks.pop() else row.trial.policy.marks_after(change.undone(), route)
     for stop in row.start_over(route, marks) { lost.push(LostTurn { row: at, stop }) }
   }
 

@@ -48,3 +48,21 @@ test "setting the policy that's current already discards nothing" {
   study.set_current(holding_at(0))
   expect study.progress() == [2]
 }
+
+test "a kept policy starts with the current one's finished days, and the two then take turns" {
+  var study = under_way()
+  expect study.keep("depot") is none and study.progress() == [2, 2]
+  for progress in [[3, 2], [3, 3], [4, 3]] {
+    study.work(whole)
+    expect study.progress() == progress
+  }
+}
+
+test "a day that has begun is finished before a policy that's further behind starts one" {
+  var study = under_way()
+  _ = study.keep("depot")
+  for seconds in [whole, 1000] { study.work(seconds) }
+  study.set_current(holding_at(1))
+  study.work(whole)
+  expect study.progress() == [0, 3]
+}

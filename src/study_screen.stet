@@ -39,7 +39,7 @@ pub fn show(edit app: App) {
     ui.column(width: :fixed(min(columns, look.max_table_width)), height: :fill, () => {
       ui.row(() => {
         ui.label("Policies", style: look.strong, width: :fill)
-        hints([("d", "days")])
+        hints([("d", "days"), ("k", "keep")])
       })
 
       policies(edit app)
@@ -47,6 +47,7 @@ pub fn show(edit app: App) {
   })
 
   if ui.is_pressed(:char('d')) { app.dialog = :day_count(Answer {}) }
+  if ui.is_pressed(:char('k')) { app.ask_for_name() }
 }
 
 fn policies(edit app: App) {
@@ -60,6 +61,8 @@ fn policies(edit app: App) {
       ui.label(cell.text, style: cell.style, align: policy_columns[column].align)
     },
   )
+  hints([("↑↓", "select"), ("x", "drop")])
+  if ui.is_pressed(:char('x')) { app.drop_selected() }
 }
 
 fn progress(study: Study, row: Size) -> Text {

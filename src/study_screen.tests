@@ -1,5 +1,6 @@
 import clock { FakeClock }
-import ./desk { Desk }
+import ./desk { Desk, down, left, right, up }
+import ./policy { Measure }
 
 // Each reading of the clock takes a millisecond, so that a frame's work comes to an end.
 with Clock = FakeClock { step: 1 }
@@ -41,4 +42,183 @@ test "the study works a little in each frame, at any speed, and only while it's 
   desk.watch(15)
   desk.press("6")
   expect desk.line("Current") == first_day
+}
+
+fn Desk.names(self) -> List<Text> { @app.study.rows.map(row => row.name) }
+
+fn Desk.points(self, row: Size, measure: Measure) -> List<Text> {
+  var names = List<Text>()
+  for stop, marks in @app.study.policy(row).marks {
+    if marks.has(measure) { names.push(@app.route().stops[stop].name) }
+  }
+
+  names
+}
+
+fn Desk.press_at(edit self, stop: Str, keys: Str) {
+  @press("6")
+  while @app.route().stops[@app.selected_stop].name != stop { @press(right) }
+  @press(keys)
+}
+
+fn desk_with_four_kept() -> Desk {
+  var desk = Desk.new()
+  desk.press("6hkdepot\rHkall\rH")
+  desk.press_at("Library", "tklibrary\rt")
+  desk.press_at("Harbor", "hw{left.repeat(8)}wkharbor\rh")
+  desk
+}
+
+fn Desk.finished_rows(edit self) -> List<Text> {
+  @press("6")
+  @finish_study()
+  @names().map(name => @line(name))
+}
+
+const four_kept_rows: List<Text> = [
+  "Current 20 of 20 · · · 0 0 0 0",
+  "depot 20 of 20 -1:04 +0:18 -0:47 38002 10641 16 4",
+  "all 20 of 20 -5:39 +1:01 -4:40 21728 1109 20 0",
+  "library 20 of 20 -1:24 +0:20 -1:05 27095 11972 17 3",
+  "harbor 20 of 20 -0:10 +0:03 -0:08 55816 3316 12 8",
+]
+
+test "the figures for four kept policies" {
+  set_time_limit(120s)
+  var desk = desk_with_four_kept()
+  expect desk.finished_rows() == four_kept_rows
+  desk.press("s")
+  expect desk.line("Current") == "Current 0 of 20 · · · 0 0 0 0"
+  expect desk.screen().count("20 of 20") == 4
+  desk.press("4\rQuay\r6")
+  expect desk.screen().count(" 0 of 20") == 5
+}
+
+test "the figures for four kept policies, without Elm Park and with it back" {
+  set_time_limit(120s)
+  var desk = desk_with_four_kept()
+  desk.press_at("Elm Park", "4x")
+  expect desk.points(3, :turn) == ["Library"]
+  expect desk.finished_rows()[3] == "library 20 of 20 -2:37 +0:26 -2:12 19663 6943 20 0"
+  desk.press("4u")
+  expect desk.finished_rows() == four_kept_rows
+}
+
+test "a kept policy loses a turn that's left at the end of the line, until that's undone" {
+  var desk = desk_with_four_kept()
+  for stop in ["Oak Road", "Hospital", "Town Hall"] { desk.press_at(stop, "4x") }
+  expect desk.points(3, :turn).is_empty()
+  expect desk.line("Buses no")
+    == `Buses no longer turn early at Library in "library": it's the end of the line.`
+  desk.press("u")
+  expect desk.points(3, :turn) == ["Library"]
+}
+
+test "a policy that was kept after an edit keeps its points at the stops that outlast the undo" {
+  var desk = Desk.new()
+  desk.press_at("Elm Park", "4x")
+  desk.press_at("Harbor", "hklate\r4u")
+  expect desk.points(1, :hold) == ["Harbor"]
+  desk.press_at("Depot", "4a\r\r\r\r6h{right}hkadded\r4u")
+  expect desk.points(2, :hold) == ["Elm Park"]
+  desk.press("cy6Hkcleared\r")
+  expect desk.points(1, :hold).is_empty()
+  desk.press("4u")
+  expect desk.points(3, :hold).is_empty() and desk.points(1, :hold) == ["Harbor"]
+}
+
+test "an undo can leave a later policy's turn at the end of the line too" {
+  var desk = Desk.new()
+  desk.press_at("Oak Road", "4x")
+  desk.press_at("Harbor", "tklate\r4u")
+  expect desk.points(1, :turn).is_empty() and desk.screen().contains(`at Harbor in "late"`)
+}
+
+test "a clear that only takes a kept policy's points away can be undone" {
+  var desk = Desk.new()
+  desk.press("4cy6hkone\rh4cy")
+  expect desk.points(1, :hold).is_empty()
+  desk.press("u")
+  expect desk.points(1, :hold) == ["Stop 1"]
+}
+
+test "k says why it refuses a name, and a name's letters do nothing else" {
+  var desk = Desk.new()
+  (name, reason) = each(
+    ("", "blank"),
+    (" \u{3000}", "blank"),
+    ("thirteen long", "longer than 12"),
+    ("Current", "in the list"),
+    (" cafe\u{301} ", "in the list"),
+  )
+
+  desk.press("6kcafé\rk{name}\r")
+  expect desk.screen().contains(reason)
+  desk.press("quiet hrs 6\rk{"駅".repeat(12)}\rkunwanted\x1b")
+  expect desk.names() == ["Current", "café", "quiet hrs 6", "駅".repeat(12)]
+  expect desk.app.dialog is none and not desk.app.policy().has_points()
+  expect desk.app.day == 1 and not desk.app.is_paused and not desk.session.has_quit()
+}
+
+fn desk_with_eight_kept() -> Desk {
+  var desk = Desk.new()
+  desk.press("4x6HST")  // With 11 stops, removing the first moves both ends of the line.
+  for number in 1..=8 { desk.press("kEverything {number}\r") }
+  desk
+}
+
+test "a ninth policy is refused until one is dropped" {
+  var desk = desk_with_eight_kept()
+  for keys in ["k", "ninth\r"] {
+    desk.press(keys)
+    expect desk.screen().contains("kept 8 policies already") and not desk.names().has("ninth")
+  }
+
+  desk.press("\x1b")
+  desk.press("{down}xkninth\r")
+  expect desk.names()[1] == "Everything 2" and desk.names()[8] == "ninth"
+}
+
+test "she's told of every turn that an edit drops, from every policy" {
+  var desk = desk_with_eight_kept()
+  desk.press("4x")
+  words = desk.screen().words().list().join(" ")
+  expect words.contains("at Station in") and words.contains("at Ropewalk in")
+  expect desk.names().all(name => words.count(name) == 2)
+}
+
+test "x drops the selected kept policy for good, and never the current one" {
+  var desk = desk_with_four_kept()
+  desk.press("4x6x")
+  expect desk.screen().contains("Only a kept policy")
+  desk.press("{down.repeat(4)}x{up}xkall\r4u")
+  expect desk.names() == ["Current", "depot", "library", "all"]
+  expect desk.points(3, :hold).is_empty()
+}
+
+test "a policy key changes and selects the current policy, and no other" {
+  var desk = Desk.new()
+  desk.press("6knothing\r{down}{right}")
+  expect desk.app.selected_policy == 1
+  desk.press(each("h", "s", "t", "H", "S", "T", "w{right}w"))
+  expect desk.app.selected_policy == 0 and desk.app.policy() != Desk.new().app.policy()
+  expect desk.app.study.policy(1) == Desk.new().app.policy()
+}
+
+test "studying, keeping and dropping leave the live day as it was" {
+  set_time_limit(120s)
+  var desk = Desk.new()
+  desk.press("+++")
+  desk.watch(5)
+  desk.press("H")
+  desk.watch(5)
+  desk.press(each(" ", ""))
+  before = desk.screen()
+  desk.press("6kmine\r")
+  desk.watch(5)
+  desk.finish_study()
+  desk.press("{down}x")
+  expect desk.finished_rows() == [four_kept_rows[2].replace("all", "Current")]
+  desk.press("1")
+  expect desk.screen() == before and before.contains("changed at 0h25")
 }

@@ -18,3 +18,25 @@ pub fn App.submit_day_count(edit self, typed: Str) {
     @dialog = :day_count(Answer { refusal: "That isn't a whole number from 1 to 200." })
   }
 }
+
+pub fn App.select_policy(edit self, row: Size) { @selected_policy = row }
+
+// The box opens even if there's no room, or the name that she goes on to type would act as keys.
+pub fn App.ask_for_name(edit self) {
+  @dialog = :name(Answer { refusal: if @study.is_full() { Refusal.full.reason } else { "" } })
+}
+
+pub fn App.keep(edit self, name: Str) {
+  @dialog = none
+  if @study.keep(name) is some(refusal) { @dialog = :name(Answer { refusal: refusal.reason }) }
+}
+
+pub fn App.drop_selected(edit self) {
+  if @selected_policy == current_row {
+    @warning = "Only a kept policy can be dropped."
+    return
+  }
+
+  @study.drop_kept(@selected_policy)
+  @select_policy(min(@selected_policy, @study.rows.size - 1))
+}

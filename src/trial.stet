@@ -26,3 +26,6 @@ pub fn Trial.play(edit self, seconds: Size) {
 }
 
 pub fn Trial.give_up_day(edit self) { @unfinished = none }
+
+// This doesn't copy the people of a day that has begun.
+pub fn Trial.finished_part(self) -> Trial { Trial { route: @route, policy: @policy, days: @days } }

@@ -1,6 +1,6 @@
 // The frame around the screens, and the keys that they share.
 import extra/term_ui as ui
-import extra/tui { Style }
+import extra/tui { Run, Style }
 import ./app { App, Screen, ticks_per_second }
 import ./chart_screen
 import ./compare_screen
@@ -10,6 +10,7 @@ import ./loop_screen
 import ./people_screen
 import ./policy { Measure }
 import ./route_screen
+import ./study { current_row }
 import ./study_screen
 
 const warning_time = 4s
@@ -70,16 +71,23 @@ table keys_for(measure: Measure) -> (Char, Char) {
   :turn => ('t', 'T')
 }
 
+// Returns whether this key was pressed. If so, the study selects the policy that it acts on.
+fn take_policy_key(edit app: App, key: Char) -> Bool {
+  is_pressed = ui.is_pressed(:char(key))
+  if is_pressed { app.select_policy(current_row) }
+  is_pressed
+}
+
 fn policy_keys(edit app: App) {
   if ui.is_pressed(:right) { app.select_next() }
   if ui.is_pressed(:left) { app.select_previous() }
   for measure in Measure.all {
     (here, everywhere) = keys_for(measure)
-    if ui.is_pressed(:char(here)) { app.toggle(measure) }
-    if ui.is_pressed(:char(everywhere)) { app.toggle_everywhere(measure) }
+    if take_policy_key(edit app, here) { app.toggle(measure) }
+    if take_policy_key(edit app, everywhere) { app.toggle_everywhere(measure) }
   }
 
-  if ui.is_pressed(:char('w')) { app.dialog = :thresholds(:hold) }
+  if take_policy_key(edit app, 'w') { app.dialog = :thresholds(:hold) }
   ui.row(() => {
     hints([("←→", "stop"), ("h", "hold"), ("s", "skip"), ("t", "turn early"), ("w", "when")])
     if app.policy_changed_at is some(time) {
@@ -112,7 +120,8 @@ fn common_keys(edit app: App) {
       ("q", "quit"),
     ])
   } else {
-    ui.label(app.warning, style: look.alarm)
+    // An edit's warning may name every kept policy, and that screen has rows to spare.
+    ui.styled_text([Run { text: app.warning, style: look.alarm }], wraps: app.screen is :route)
     if ui.after(app.warning, warning_time) { app.warning.clear() }
   }
 }
