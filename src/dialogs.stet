@@ -3,7 +3,7 @@ import extra/term_ui as ui
 import ./app { Answer, App, Entry }
 import ./fields
 import ./look { hints }
-import ./policy { Measure, Policy }
+import ./policy { Measure }
 import ./study { max_name_length }
 
 const help_text = """
@@ -47,7 +47,7 @@ fn thresholds(edit app: App, selected: Measure) {
   ui.dialog("thresholds", "When to step in", width: :fixed(56), gap: 1, () => {
     count = Measure.all.size
     row = ui.list("measures", count, Int(selected), height: :fixed(count), at => {
-      ui.label(threshold(app.policy(), Measure.all[at]))
+      ui.label(look.threshold(app.policy(), Measure.all[at]))
     })
 
     app.dialog = :thresholds(Measure.all[row])
@@ -56,14 +56,6 @@ fn thresholds(edit app: App, selected: Measure) {
     hints([("↑↓", "choose"), ("←→", "change"), ("esc", "close")])
     close_on(edit app, 'w')
   })
-}
-
-fn threshold(policy: Policy, measure: Measure) -> Text {
-  match measure {
-    :hold => "Hold for at most {look.span(policy.max_hold)}"
-    :skip => "Skip pickups when at least {policy.crowded_at}% full"
-    :turn => "Turn early when the next bus is within {look.span(policy.turn_gap)}"
-  }
 }
 
 fn field_entry(edit app: App, take entry: Entry) {

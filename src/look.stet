@@ -1,7 +1,7 @@
 // The styles and wording that the screens share.
 import extra/term_ui as ui
 import extra/tui { Color, Run, Style }
-import ./policy { Marks, Measure }
+import ./policy { Marks, Measure, Policy }
 
 pub const plain = Style {}
 pub const muted = Style { dim: true }
@@ -27,6 +27,14 @@ pub fn initials(marks: Marks) -> List<Run> {
     text: measure.name.first_bytes(1).upper_ascii(),
     style: Style { color: color_of(measure), bold: true },
   })
+}
+
+pub fn threshold(policy: Policy, measure: Measure) -> Text {
+  match measure {
+    :hold => "Hold for at most {span(policy.max_hold)}"
+    :skip => "Skip pickups when at least {policy.crowded_at}% full"
+    :turn => "Turn early when the next bus is within {span(policy.turn_gap)}"
+  }
 }
 
 // Minutes and seconds, as in 12:05. Longer times are in hours, so that they fit the same column.

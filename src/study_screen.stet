@@ -1,14 +1,18 @@
 // The policies side by side, over many days.
 import extra/term_ui as ui
-import extra/tui { Run }
+import extra/tui { Run, Style }
 import ./app { App, Answer }
 import ./comparison { Tally, large_change }
 import ./figures
 import ./look { hints }
+import ./policy { Measure, Policy }
+import ./route { Route }
 import ./study { Study }
 
 // The study works for this long between frames, which is about as long as a key has to wait.
 const work_time = 20ms
+
+const rows_per_page = 5
 
 // The widest figure sets each column's width, so that none is ever cut short.
 fn figure_column(title: Str) -> ui.TableColumn {
@@ -51,18 +55,55 @@ pub fn show(edit app: App) {
 }
 
 fn policies(edit app: App) {
+  // These come before the table, which would take them.
+  if ui.is_pressed(:page_down) { ui.scroll_by("points {app.selected_policy}", rows_per_page) }
+  if ui.is_pressed(:page_up) { ui.scroll_by("points {app.selected_policy}", -rows_per_page) }
   app.selected_policy = ui.table_list(
     "policies",
     policy_columns,
     app.study.rows.size,
     app.selected_policy,
+    takes_focus: false,
+    height: :fixed(app.study.rows.size + 1),
     (row, column) => {
       cell = policy_cells(app.study, row)[column]
       ui.label(cell.text, style: cell.style, align: policy_columns[column].align)
     },
   )
-  hints([("↑↓", "select"), ("x", "drop")])
+  ui.separator()
+  ui.scroll("points {app.selected_policy}", takes_focus: false, () => {
+    policy = app.study.policy(app.selected_policy)
+    for measure in Measure.all {
+      ui.styled_text([
+        Run {
+          text: "{look.threshold(policy, measure)}: ",
+          style: Style { color: look.color_of(measure) },
+        },
+        Run { text: points(policy, measure, app.route()) },
+      ])
+    }
+  })
+
+  footer(app, [("↑↓", "select"), ("x", "drop"), ("pgdn", "more points")])
   if ui.is_pressed(:char('x')) { app.drop_selected() }
+}
+
+fn points(policy: Policy, measure: Measure, route: Route) -> Text {
+  var names = List<Text>()
+  for stop, marks in policy.marks {
+    if marks.has(measure) { names.push(route.stops[stop].name) }
+  }
+
+  if names.is_empty() { return "nowhere" }
+  if names.size == route.stops.size { "every stop" } else { names.join(", ") }
+}
+
+// It names the selected stop, since that's where the policy keys act.
+fn footer(app: App, keys: [(Str, Str)]) {
+  ui.row(() => {
+    hints(keys)
+    ui.label("Stop: {app.route().stops[app.selected_stop].name}", align: :right, width: :fill)
+  })
 }
 
 fn progress(study: Study, row: Size) -> Text {

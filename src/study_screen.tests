@@ -1,6 +1,6 @@
 import clock { FakeClock }
 import ./desk { Desk, down, left, right, up }
-import ./policy { Measure }
+import ./route { new_stop }
 
 // Each reading of the clock takes a millisecond, so that a frame's work comes to an end.
 with Clock = FakeClock { step: 1 }
@@ -221,4 +221,33 @@ test "studying, keeping and dropping leave the live day as it was" {
   expect desk.finished_rows() == [four_kept_rows[2].replace("all", "Current")]
   desk.press("1")
   expect desk.screen() == before and before.contains("changed at 0h25")
+}
+
+test "the selected policy's points and thresholds are shown" {
+  var desk = desk_with_four_kept()
+  desk.press("s{right}s")
+  (row, hold, skip, turn) = each(
+    (0, "0:10: nowhere", "Harbor, Ropewalk", "nowhere"),
+    (2, "1:30: every stop", "nowhere", "nowhere"),
+    (3, "1:30: nowhere", "nowhere", "Library"),
+    (4, "0:10: Harbor", "nowhere", "nowhere"),
+  )
+
+  desk.press(down.repeat(row))
+  expect desk.line("Hold") == "Hold for at most {hold}"
+  expect desk.line("Skip") == "Skip pickups when at least 60% full: {skip}"
+  expect desk.line("Turn") == "Turn early when the next bus is within 1:00: {turn}"
+  expect desk.screen().contains("Stop: Ropewalk")
+}
+
+test "a long list of points scrolls, under all nine policies" {
+  var desk = Desk.new()
+  desk.app = App.new(Route { stops: List.filled_by(100, stop => new_stop("Street {stop}")) })
+  desk.press("6T")
+  for number in 1..=8 { desk.press("kturns {number}\r") }
+  expect not desk.screen().contains("99")
+  desk.press("\x1b[6~".repeat(3))
+  expect desk.screen().contains("99") and desk.screen().count("0 of 20") == 9
+  desk.press("\x1b[5~".repeat(3))
+  expect desk.screen().contains("Hold for") and desk.app.selected_policy == 0
 }
