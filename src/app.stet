@@ -40,7 +40,10 @@ pub data App {
   day: Int = 1,
   selected_stop: Size = 0,
   selected_person: Size = 0,
+  study_view: StudyView = :policies,
   selected_policy: Size = current_row,
+  // Until she chooses a day, the worst so far is selected.
+  selected_day: Int? = none,
   route_column: Size = 0,
   service_row: Size = 0,
   history: List<Earlier> = [],

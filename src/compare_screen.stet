@@ -4,39 +4,38 @@ import extra/tui { Run, Style }
 import ./app { App }
 import ./comparison { Side, Tally, large_change }
 import ./look { cell }
-import ./policy { Marks }
+import ./policy { Marks, Policy }
 
 pub fn show(edit app: App) {
   comparison = app.experiment.compare()
+  app.selected_stop =
+    by_stop(app, app.policy(), comparison.overall, stop => comparison.by_stop[stop])
+}
+
+// Draws the table and the sentences under it. Returns the stop that's now selected.
+pub fn by_stop(app: App, policy: Policy, overall: Tally, tally_at: fn(Size) -> Tally) -> Size {
+  var selected = app.selected_stop
   ui.with_size((columns, _) => {
     width = min(columns, look.max_table_width)
     row_width = max(width - 1, 0)  // The list keeps a column for its scroll bar.
     ui.column(width: :fixed(width), () => {
       ui.column(width: :fixed(row_width), headings)
-      count = comparison.by_stop.size
-      app.selected_stop = ui.list(
-        "stops",
-        count,
-        app.selected_stop,
-        height: :at_most(count),
-        stop => {
-          tally_row(
-            app.route().stops[stop].name,
-            app.policy().marks[stop],
-            comparison.by_stop[stop],
-          )
-        },
-      )
+      count = app.route().stops.size
+      selected = ui.list("stops", count, selected, height: :at_most(count), stop => {
+        tally_row(app.route().stops[stop].name, policy.marks[stop], tally_at(stop))
+      })
 
       ui.column(
         width: :fixed(row_width),
         style: look.strong,
-        () => tally_row("Everyone", Marks {}, comparison.overall),
+        () => tally_row("Everyone", Marks {}, overall),
       )
       ui.separator()
-      verdict(comparison.overall, width)
+      verdict(overall, width)
     })
   })
+
+  selected
 }
 
 fn headings() {
@@ -80,9 +79,11 @@ fn verdict(overall: Tally, width: Size) {
   }
 
   ui.styled_text(outcome_bar(overall, width), wraps: false)
-  ui.label(describe(overall.better, "better"), style: look.gain)
-  ui.label(describe(overall.worse, "worse"), style: look.loss)
-  ui.label(
+
+  // These wrap, since the figures of many days can be too long for one line.
+  ui.text(describe(overall.better, "better"), style: look.gain)
+  ui.text(describe(overall.worse, "worse"), style: look.loss)
+  ui.text(
     "Left behind: {overall.left_behind_alone} alone, {overall.left_behind} with your policy. Put off early: {overall.put_off}."
   )
 }

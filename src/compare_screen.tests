@@ -43,3 +43,17 @@ test "the last line has room for figures of seven digits" {
   expect verdict_text(tally)
     .contains("Left behind: 1234567 alone, 9999999 with your policy. Put off early: 7654321.")
 }
+
+test "figures that are too long for one line aren't cut off" {
+  side = Side { riders: 100_000_001, large_changes: 100_000_000, seconds: 90_000_000_000 }
+  text = verdict_text(Tally {
+    riders: 207_360_000,
+    better: side,
+    worse: side,
+    left_behind_alone: 207_000_000,
+    left_behind: 207_000_000,
+    put_off: 123_456_789,
+  })
+
+  expect text.count("more.") == 2 and text.contains("123456789.")
+}

@@ -70,6 +70,7 @@ pub fn average_change(baseline: Int, yours: Int, riders: Int) -> Int {
 }
 
 pub fn count(riders: Int) -> Text {
+  if riders >= 10_000_000 { return "{riders / 1_000_000}M" }
   if riders < 100_000 { "{riders}" } else { "{riders / 1000}k" }
 }
 
@@ -91,5 +92,5 @@ pub fn hints(keys: [(Str, Str)]) {
 
 expect span(725) == "12:05" and span(7500) == "2h05" and span(400_000) == "111h"
 expect change(-61) == "-1:01" and change(5) == "+0:05" and average(119, 2) == "1:00"
-expect count(99_999) == "99999" and count(1_036_800) == "1036k"
+expect count(99_999) == "99999" and count(1_036_800) == "1036k" and count(20_736_000) == "20M"
 expect for_change(1) == loss and for_change(-1) == gain and for_change(0) == muted

@@ -2,6 +2,7 @@
 import extra/term_ui as ui
 import extra/tui { Run, Style }
 import ./app { App, Answer }
+import ./compare_screen
 import ./comparison { Tally, large_change }
 import ./figures
 import ./look { hints }
@@ -29,6 +30,9 @@ const policy_columns: List<ui.TableColumn> = [
   + outcome_columns
   + [figure_column("helped"), figure_column("hurt")]
 
+const day_columns: List<ui.TableColumn> =
+  [figure_column("Day"), figure_column("  riders")] + outcome_columns
+
 pub fn work(edit app: App) {
   // A second's cost grows with the square of the stops and of the buses, so the clock is read more
   // often on a large route.
@@ -42,23 +46,38 @@ pub fn show(edit app: App) {
   ui.with_size((columns, _) => {
     ui.column(width: :fixed(min(columns, look.max_table_width)), height: :fill, () => {
       ui.row(() => {
-        ui.label("Policies", style: look.strong, width: :fill)
-        hints([("d", "days"), ("k", "keep")])
+        ui.label(title(app), style: look.strong, width: :fill)
+        hints([("v", "view"), ("d", "days"), ("k", "keep")])
       })
 
-      policies(edit app)
+      match app.study_view {
+        :policies => policies(edit app)
+        :stops => stops(edit app)
+        :days => day_list(edit app)
+      }
     })
   })
 
+  if ui.is_pressed(:char('v')) { app.next_study_view() }
   if ui.is_pressed(:char('d')) { app.dialog = :day_count(Answer {}) }
   if ui.is_pressed(:char('k')) { app.ask_for_name() }
+}
+
+fn title(app: App) -> Text {
+  subject =
+    "{app.study.rows[app.selected_policy].name}, {progress(app.study, app.selected_policy)} days"
+  match app.study_view {
+    :policies => "Policies"
+    :stops => "Stops: {subject}"
+    :days => "Days: {subject}"
+  }
 }
 
 fn policies(edit app: App) {
   // These come before the table, which would take them.
   if ui.is_pressed(:page_down) { ui.scroll_by("points {app.selected_policy}", rows_per_page) }
   if ui.is_pressed(:page_up) { ui.scroll_by("points {app.selected_policy}", -rows_per_page) }
-  app.selected_policy = ui.table_list(
+  selected = ui.table_list(
     "policies",
     policy_columns,
     app.study.rows.size,
@@ -70,6 +89,7 @@ fn policies(edit app: App) {
       ui.label(cell.text, style: cell.style, align: policy_columns[column].align)
     },
   )
+  app.select_policy(selected)
   ui.separator()
   ui.scroll("points {app.selected_policy}", takes_focus: false, () => {
     policy = app.study.policy(app.selected_policy)
@@ -98,6 +118,31 @@ fn points(policy: Policy, measure: Measure, route: Route) -> Text {
   if names.size == route.stops.size { "every stop" } else { names.join(", ") }
 }
 
+fn stops(edit app: App) {
+  days = app.study.counted_days(app.selected_policy)
+  app.selected_stop = compare_screen.by_stop(
+    app,
+    app.study.policy(app.selected_policy),
+    figures.overall(days),
+    stop => figures.from_stop(days, stop),
+  )
+}
+
+fn day_list(edit app: App) {
+  days = app.study.counted_days(app.selected_policy)
+  order = figures.worst_first(days)
+
+  // Rows move as days finish, so the selection goes by the day's number.
+  chosen = order.find_where(day => app.selected_day == day)
+  selected = ui.table_list("days", day_columns, order.size, chosen else 0, (row, column) => {
+    cell = day_cells(order[row], days[order[row] - 1].overall)[column]
+    ui.label(cell.text, style: cell.style, align: :right)
+  })
+
+  app.selected_day = if chosen is none and selected == 0 { none } else { order[selected] }
+  footer(app, [("↑↓", "select")])
+}
+
 // It names the selected stop, since that's where the policy keys act.
 fn footer(app: App, keys: [(Str, Str)]) {
   ui.row(() => {
@@ -117,6 +162,10 @@ fn policy_cells(study: Study, row: Size) -> List<Run> {
   cells.push(Run { text: "{figures.days_helped(days)}" })
   cells.push(Run { text: "{figures.days_hurt(days)}" })
   cells
+}
+
+fn day_cells(day: Int, tally: Tally) -> List<Run> {
+  [Run { text: "{day}" }, Run { text: "{tally.riders}" }] + outcome_cells(tally)
 }
 
 fn outcome_cells(tally: Tally) -> List<Run> {

@@ -1,6 +1,6 @@
 import clock { FakeClock }
 import ./desk { Desk, down, left, right, up }
-import ./route { new_stop }
+import ./route { Service, Stop, new_stop }
 
 // Each reading of the clock takes a millisecond, so that a frame's work comes to an end.
 with Clock = FakeClock { step: 1 }
@@ -250,4 +250,94 @@ test "a long list of points scrolls, under all nine policies" {
   expect desk.screen().contains("99") and desk.screen().count("0 of 20") == 9
   desk.press("\x1b[5~".repeat(3))
   expect desk.screen().contains("Hold for") and desk.app.selected_policy == 0
+}
+
+test "the stops for a turn at Library" {
+  set_time_limit(120s)
+  var desk = Desk.new()
+  desk.press_at("Library", "tklibrary\rt{down}v")
+  desk.finish_study()
+  expect desk.line("Stops").starts_with("Stops: library, 20 of 20 days")
+  expect desk.line("Depot") == "Depot 4239 7:35 5:59 -1:36 11:37 12:02 +0:25 2009 1485 5:16"
+  expect desk.line("Everyone")
+    == "Everyone 76455 7:29 6:05 -1:24 11:15 11:35 +0:20 35889 27095 5:26"
+  expect desk.line("Left behind")
+    == "Left behind: 2179 alone, 18089 with your policy. Put off early: 5679."
+  expect desk.row("Library")[1] == "T" and desk.screen().contains("Oak Road")
+
+  // Here the arrows choose a stop, and x drops nothing.
+  desk.press("{up}xvxv")
+  expect desk.app.selected_stop == 3 and desk.app.selected_policy == 1
+  expect desk.line("library") == four_kept_rows[3]
+}
+
+// The words of each row that Days is showing.
+fn Desk.day_rows(edit self) -> List<Text> {
+  screen = @screen().replace("┃", "").replace("│", "")
+  screen.lines()[3..21]
+    .filter(line => not line.is_blank())
+    .map(line => line.words().list().join(" "))
+}
+
+test "the days for holding at Depot" {
+  set_time_limit(120s)
+  var desk = Desk.new()
+  desk.press("6hkdepot\rh{down}vv")
+  desk.finish_study()
+  expect desk.line("Days").starts_with("Days: depot, 20 of 20 days")
+  rows = desk.day_rows()
+  expect rows[0] == "4 3804 +2:57 +0:12 +3:09 2658 1215"
+  desk.press(down.repeat(19))
+  last = desk.day_rows()[17]
+  for (row, day, trip) in [
+    (rows[1], "13", "+0:33"),
+    (rows[2], "20", "+0:11"),
+    (last, "10", "-3:05"),
+  ] {
+    expect row.words().get(0) == day and row.words().get(4) == trip
+  }
+}
+
+test "the selection stays with the day that she chose, as worse ones finish" {
+  var desk = Desk.new()
+  desk.press("6hd3\rvv")
+  desk.finish_study()
+  desk.press("{down}{up}")
+  chosen = desk.app.selected_day
+  desk.press("d4\r")
+  desk.finish_study()
+  expect desk.day_rows()[0].starts_with("4 ")
+  expect chosen is not none and desk.app.selected_day == chosen
+}
+
+fn quiet_study(riders_per_hour: u8) -> Desk {
+  var desk = Desk.new()
+  desk.app = App.new(Route {
+    stops: List.filled(2, Stop { name: "Halt", riders_per_hour, draw: 1, seconds_to_next: 300 }),
+    service: Service { buses: 2, seconds_to_board: 30, hours: 1 },
+  })
+
+  desk.press("6Hd8\r")
+  desk.finish_study()
+  desk
+}
+
+test "the figures for a route that has hardly any riders" {
+  var desk = quiet_study(1)
+  expect desk.row("Current").last_items(4) == ["2", "0", "0", "1"]
+  desk.press("v")
+  expect desk.row("Everyone")[1..4] == ["14", "2:15", "2:19"]
+  desk.press("v")
+  rows = desk.day_rows()
+  expect rows.map(row => row.first_bytes(1)).join("") == "71234568"
+  expect rows[0].words().get(4) == "+0:20"
+}
+
+test "a study of a route with no riders finishes, with no changes" {
+  var desk = quiet_study(0)
+  expect desk.line("Current") == "Current 8 of 8 · · · 0 0 0 0"
+  desk.press("v")
+  expect desk.screen().contains("Nobody's trip has changed")
+  desk.press("v")
+  expect desk.day_rows() == List.filled_by(8, index => "{index + 1} 0 · · · 0 0")
 }

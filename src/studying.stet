@@ -1,6 +1,8 @@
 // What the planner can do on the study's screen.
 part of app
 
+pub type StudyView = policies | stops | days
+
 // What she's typing in reply to a question, and why her last reply was refused.
 pub data Answer { typed: Text = "", refusal: Text = "" }
 
@@ -19,7 +21,14 @@ pub fn App.submit_day_count(edit self, typed: Str) {
   }
 }
 
-pub fn App.select_policy(edit self, row: Size) { @selected_policy = row }
+pub fn App.select_policy(edit self, row: Size) {
+  if row != @selected_policy { @selected_day = none }
+  @selected_policy = row
+}
+
+pub fn App.next_study_view(edit self) {
+  @study_view = StudyView.all[(Int(@study_view) + 1) % StudyView.all.size]
+}
 
 // The box opens even if there's no room, or the name that she goes on to type would act as keys.
 pub fn App.ask_for_name(edit self) {
