@@ -29,6 +29,7 @@ pub type Dialog =
   | confirm_clear
   | day_count(Answer)
   | name(Answer)
+  | confirm_watch(Choice)
 
 pub data App {
   screen: Screen = :loops,

@@ -1,6 +1,6 @@
 // The boxes that open over a screen.
 import extra/term_ui as ui
-import ./app { Answer, App, Entry }
+import ./app { Answer, App, Choice, Entry }
 import ./fields
 import ./look { hints }
 import ./policy { Measure }
@@ -32,6 +32,7 @@ pub fn show(edit app: App) {
     :confirm_clear => confirm_clear(edit app)
     :day_count(answer) => day_count(edit app, answer)
     :name(answer) => policy_name(edit app, answer)
+    :confirm_watch(choice) => confirm_watch(edit app, choice)
   }
 }
 
@@ -110,21 +111,34 @@ fn confirm_clear(edit app: App) {
   ui.dialog("clear", "Clear the route", gap: 1, () => {
     ui.label("Clear all {app.route().stops.size} stops?")
     hints([("y", "clear"), ("n esc enter c q", "keep them")])
-    if ui.is_pressed(:char('y')) {
-      app.clear_route()
-      app.dialog = none
-    }
-
-    if ui.is_pressed(:char('n')) { app.dialog = none }
-    close_on(edit app, 'c')
-
-    // Other keys are ignored, and this one would suspend the program if nothing took it.
-    _ = ui.is_pressed(:char('z'), mods: :ctrl)
+    if take_yes_or_no(edit app) { app.clear_route() }
+    if ui.is_pressed(:char('c')) { app.dialog = none }
   })
 }
 
-// The key that opened a dialog closes it, as the usual ones do.
-fn close_on(edit app: App, opener: Char) {
+fn confirm_watch(edit app: App, choice: Choice) {
+  ui.dialog("watch", "Replace the current policy", width: :fixed(58), gap: 1, () => {
+    ui.text(
+      "You haven't kept the current policy.\nLose it, and use \"{app.study.rows[choice.row].name}\"?"
+    )
+    hints([("y", "replace it"), ("n esc enter q", "leave it")])
+    if take_yes_or_no(edit app) { app.watch(choice) }
+  })
+}
+
+// Returns true when she answers `y`. Either answer closes the question.
+fn take_yes_or_no(edit app: App) -> Bool {
+  is_yes = ui.is_pressed(:char('y'))
+  if is_yes { app.dialog = none }
+  close_on(edit app, 'n')
+
+  // Other keys are ignored, and this one would suspend the program if nothing took it.
+  _ = ui.is_pressed(:char('z'), mods: :ctrl)
+  is_yes
+}
+
+// This key closes the dialog, as the usual ones do.
+fn close_on(edit app: App, key: Char) {
   if ui.is_pressed(:escape) or ui.is_pressed(:enter) { app.dialog = none }
-  if ui.is_pressed(:char(opener)) or ui.is_pressed(:char('q')) { app.dialog = none }
+  if ui.is_pressed(:char(key)) or ui.is_pressed(:char('q')) { app.dialog = none }
 }

@@ -67,6 +67,20 @@ pub fn Study.drop_kept(edit self, row: Size) {
   @rows.remove(row)
 }
 
+pub fn Study.make_current(edit self, row: Size) {
+  if @policy(row) != @policy(current_row) {
+    @rows[current_row].trial = @rows[row].trial.finished_part()
+  }
+}
+
+// Whether making this row's policy current would leave no copy of the points that she has set.
+pub fn Study.would_lose_current(self, row: Size) -> Bool {
+  current = @policy(current_row)
+  row != current_row
+    and current.has_points()
+    and not @rows[1..].any(kept => kept.trial.policy == current)
+}
+
 // Days that were finished for a longer study stay, but don't count.
 pub fn Study.counted_days(self, row: Size) -> [Comparison] {
   @rows[row].trial.days.first_items(@day_count)

@@ -104,7 +104,8 @@ fn policies(edit app: App) {
     }
   })
 
-  footer(app, [("↑↓", "select"), ("x", "drop"), ("pgdn", "more points")])
+  footer(app, [("↑↓", "select"), ("enter", "watch"), ("x", "drop"), ("pgdn", "more points")])
+  if ui.is_pressed(:enter) { app.ask_or_watch(app.day) }
   if ui.is_pressed(:char('x')) { app.drop_selected() }
 }
 
@@ -140,7 +141,8 @@ fn day_list(edit app: App) {
   })
 
   app.selected_day = if chosen is none and selected == 0 { none } else { order[selected] }
-  footer(app, [("↑↓", "select")])
+  footer(app, [("↑↓", "select"), ("enter", "watch this day")])
+  if order.get(selected) is some(day) and ui.is_pressed(:enter) { app.ask_or_watch(day) }
 }
 
 // It names the selected stop, since that's where the policy keys act.

@@ -341,3 +341,70 @@ test "a study of a route with no riders finishes, with no changes" {
   desk.press("v")
   expect desk.day_rows() == List.filled_by(8, index => "{index + 1} 0 · · · 0 0")
 }
+
+test "Enter plays the worst day, and asks before it loses a policy that isn't kept" {
+  set_time_limit(120s)
+  var desk = desk_with_four_kept()
+  desk.finish_study()
+  desk.press("{down}vv\r")
+  expect desk.app.screen is :loops and desk.app.day == 4 and desk.app.experiment.now() == 0
+  expect desk.points(0, :hold) == ["Depot"] and desk.app.policy().max_hold == 90
+  desk.finish_day()
+  desk.press("2")
+  expect desk.screen().contains("2658 worse off")
+
+  desk.press("S6v{down}{down}")
+  (screen, policy) = (desk.screen(), copy desk.app.policy())
+  for no in ["n", "\x1b", "\r", "q"] {
+    desk.press("\rxYH1r{down}")
+    expect desk.screen().contains(`Lose it, and use "all"?`)
+    desk.press(no)
+    expect desk.screen() == screen and desk.app.policy() == policy and not desk.session.has_quit()
+  }
+
+  desk.press("\ry")
+  expect desk.app.screen is :loops and desk.app.day == 4 and desk.app.experiment.now() == 0
+  expect desk.points(0, :hold).size == 12 and desk.points(0, :skip).is_empty()
+  expect not desk.screen().contains("changed at")
+}
+
+test "Enter only asks if the current policy has points, is being replaced and has no kept twin" {
+  var desk = Desk.new()
+  desk.watch(5)
+  desk.press("6hkdepot\rHkall\r")
+  (keys, asks) = each(
+    (copy down, false),
+    ("Hw{left}w{down}", false),
+    (copy "S", false),
+    ("S{down}", true),
+    ("w{down}{left}w{down}{down}", true),
+  )
+
+  desk.press("{keys}\r")
+  expect desk.screen().contains("Lose it") == asks and (desk.app.screen is :study) == asks
+  expect (desk.app.experiment.now() > 0) == asks
+}
+
+test "Enter does nothing in Stops, or in Days before one has finished" {
+  var desk = Desk.new()
+  desk.press("6{each("v", "vv")}{down}\r")
+  expect desk.app.screen is :study and desk.app.dialog is none
+}
+
+test "y plays the day that she chose, even if a worse one finished while she was being asked" {
+  var desk = Desk.new()
+  desk.press("6hkdepot\rS{down}d4\rvv")
+  while desk.app.study.counted_days(1).is_empty() { desk.app.study_for(100_000) }
+  desk.press("\r")
+  desk.finish_study()
+  desk.press("y")
+  expect desk.app.screen is :loops and desk.app.day == 1
+}
+
+test "on a long route, Stops scrolls and keeps its totals and sentences in sight" {
+  var desk = Desk.new()
+  desk.app = App.new(Route { stops: List.filled_by(30, stop => new_stop("Street {stop}")) })
+  desk.press("6Hd1\rv{left}")
+  desk.finish_study()
+  expect ["Street 29", "Everyone", "Put off early"].all(text => desk.screen().contains(text))
+}

@@ -6,6 +6,9 @@ pub type StudyView = policies | stops | days
 // What she's typing in reply to a question, and why her last reply was refused.
 pub data Answer { typed: Text = "", refusal: Text = "" }
 
+// A row of the study, and the day on which she wants to watch its policy.
+pub data Choice { row: Size, day: Int }
+
 pub fn App.is_studying(self) -> Bool { @screen is :study and not @study.is_finished() }
 
 pub fn App.study_for(edit self, seconds: Size) { @study.work(seconds) }
@@ -48,4 +51,20 @@ pub fn App.drop_selected(edit self) {
 
   @study.drop_kept(@selected_policy)
   @select_policy(min(@selected_policy, @study.rows.size - 1))
+}
+
+pub fn App.ask_or_watch(edit self, day: Int) {
+  choice = Choice { row: @selected_policy, day }
+  if @study.would_lose_current(choice.row) {
+    @dialog = :confirm_watch(choice)
+  } else {
+    @watch(choice)
+  }
+}
+
+pub fn App.watch(edit self, choice: Choice) {
+  @study.make_current(choice.row)
+  @day = choice.day
+  @replay()
+  @screen = :loops
 }
