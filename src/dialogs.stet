@@ -19,6 +19,10 @@ const help_text = """
   A change takes effect at once. r replays the whole day with it, for the
   same people, and n brings different people.
 
+  6    study policies over many days. v changes view, and d how many days
+  k    there, keep a copy of your policy. ↑ ↓ select a row, and x drops one
+       Enter makes it current, and replays the live day or the selected one
+
   A 34▸  bus A with 34 aboard: green, yellow from 2/3 full, red when full
   ▪ at a stop   ‖ held   ! skipped pickups   ↕ turning   ⣿⡆11 people waiting
   """

@@ -64,12 +64,12 @@ pub fn show(edit app: App) {
 }
 
 fn title(app: App) -> Text {
-  subject =
-    "{app.study.rows[app.selected_policy].name}, {progress(app.study, app.selected_policy)} days"
+  name = app.study.rows[app.selected_policy].name
+  days = progress(app.study, app.selected_policy)
   match app.study_view {
-    :policies => "Policies"
-    :stops => "Stops: {subject}"
-    :days => "Days: {subject}"
+    :policies => "Policies: {name}"
+    :stops => "Stops: {name}, {days} days"
+    :days => "Days: {name}, {days} days"
   }
 }
 
@@ -104,7 +104,7 @@ fn policies(edit app: App) {
     }
   })
 
-  footer(app, [("↑↓", "select"), ("enter", "watch"), ("x", "drop"), ("pgdn", "more points")])
+  footer(app, [("↑↓", "select"), ("enter", "make current"), ("x", "drop"), ("pgdn", "more points")])
   if ui.is_pressed(:enter) { app.ask_or_watch(app.day) }
   if ui.is_pressed(:char('x')) { app.drop_selected() }
 }

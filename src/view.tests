@@ -395,6 +395,7 @@ test "the help fits the screen" {
   var desk = Desk.new()
   desk.press("?")
   expect desk.screen().contains("A late bus") and desk.screen().contains("people waiting")
+  expect desk.screen().contains("v changes view") and desk.screen().contains("esc close")
 }
 
 test "she can enter a route of her own, and both copies run it" {
