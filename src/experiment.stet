@@ -75,6 +75,11 @@ pub fn Experiment.advance(edit self, seconds: Size, policy: Policy) {
     @has_equal_copies()
   }
 
+  // It doesn't matter how a day is cut into calls.
+  claim every route: Route, day: Int {
+    if (old self).is_play_of(route, day, policy) { @is_play_of(route, day, policy) }
+  }
+
   for _ in 0..seconds {
     if @is_over() { return }
     @step(policy)
@@ -82,6 +87,7 @@ pub fn Experiment.advance(edit self, seconds: Size, policy: Policy) {
 }
 
 pub fn Experiment.compare(self) -> Comparison {
+  claim result.overall.riders == @yours.trips.size
   claim result.overall.left_behind == @yours.trips.count(trip => trip.was_left_behind)
   claim result.overall.left_behind_alone == @baseline.trips.count(trip => trip.was_left_behind)
 

@@ -24,3 +24,21 @@ spec fn alone_at(route: Route, day: Int, time: Int) -> Alone? {
   if time <= 0 { return Alone.start(route, day) }
   (try alone_at(route, day, time - 1)).after_a_second()
 }
+
+fn Experiment.start(route: Route, day: Int) -> Experiment? { Experiment.new(route, day) }
+
+fn Experiment.after_a_second(take self, policy: Policy) -> Experiment? {
+  if @is_over() { return none }
+  @step(policy)
+  self
+}
+
+// A day that's played from its start under one policy. It's none if the day has ended before then.
+pub spec fn played(route: Route, day: Int, policy: Policy, time: Int) -> Experiment? {
+  if time <= 0 { return Experiment.start(route, day) }
+  (try played(route, day, policy, time - 1)).after_a_second(policy)
+}
+
+pub spec fn Experiment.is_play_of(self, route: Route, day: Int, policy: Policy) -> Bool {
+  played(route, day, policy, @baseline.now) is some(same) and identical(same, self)
+}

@@ -2,16 +2,43 @@
 import ./comparison { Comparison, Tally }
 import ./look
 
+spec fn is_sum_of(sum: Tally, parts: [Tally]) -> Bool {
+  sum.riders == parts.sum(each => each.riders)
+    and sum.yours.waiting == parts.sum(each => each.yours.waiting)
+    and sum.yours.riding == parts.sum(each => each.yours.riding)
+    and sum.baseline.waiting == parts.sum(each => each.baseline.waiting)
+    and sum.baseline.riding == parts.sum(each => each.baseline.riding)
+    and sum.better.riders == parts.sum(each => each.better.riders)
+    and sum.better.large_changes == parts.sum(each => each.better.large_changes)
+    and sum.better.seconds == parts.sum(each => each.better.seconds)
+    and sum.worse.riders == parts.sum(each => each.worse.riders)
+    and sum.worse.large_changes == parts.sum(each => each.worse.large_changes)
+    and sum.worse.seconds == parts.sum(each => each.worse.seconds)
+    and sum.left_behind_alone == parts.sum(each => each.left_behind_alone)
+    and sum.left_behind == parts.sum(each => each.left_behind)
+    and sum.put_off == parts.sum(each => each.put_off)
+}
+
 fn total(tallies: [Tally]) -> Tally {
+  claim is_sum_of(result, tallies)
+
   var sum = Tally {}
   for tally in tallies { sum = sum.plus(tally) }
   sum
 }
 
 // The people of all the days are one group, so that averages are over people and not days.
-pub fn overall(days: [Comparison]) -> Tally { total(days.map(day => day.overall)) }
+pub fn overall(days: [Comparison]) -> Tally {
+  claim is_sum_of(result, days.map(day => day.overall))
+
+  total(days.map(day => day.overall))
+}
 
 pub fn from_stop(days: [Comparison], stop: Size) -> Tally {
+  require every day in days { stop < day.by_stop.size }
+
+  claim is_sum_of(result, days.map(day => day.by_stop[stop]))
+
   total(days.map(day => day.by_stop[stop]))
 }
 
@@ -38,6 +65,9 @@ pub fn changes(tally: Tally) -> Changes {
 
 // The days' numbers, by the trip change that's shown. Ties go to the earlier day.
 pub fn worst_first(days: [Comparison]) -> List<Int> {
+  // No day is hidden, or listed twice.
+  claim result.size == days.size and every day in 1..=days.size { result.has(day) }
+
   losses = days.map(day => changes(day.overall).trip)
   List.filled_by(days.size, index => index + 1).sorted_by(day => (-losses[day - 1], day))
 }
