@@ -31,27 +31,29 @@ pub type Dialog =
   | name(Answer)
   | confirm_watch(Choice)
 
-pub data App {
-  screen: Screen = :loops,
-  dialog: Dialog? = none,
-  experiment: Experiment,
-  study: Study,
+pub type App {
+  pub screen: Screen = :loops,
+  pub dialog: Dialog? = none,
+  pub readonly experiment: Experiment,
+  pub readonly study: Study,
   // When the policy last changed, if part of the day had already run under another one.
-  policy_changed_at: Size? = none,
-  day: Int = 1,
-  selected_stop: Size = 0,
-  selected_person: Size = 0,
-  study_view: StudyView = :policies,
-  selected_policy: Size = current_row,
+  pub policy_changed_at: Size? = none,
+  pub day: Int = 1,
+  pub selected_stop: Size = 0,
+  pub selected_person: Size = 0,
+  pub study_view: StudyView = :policies,
+  pub selected_policy: Size = current_row,
   // Until she chooses a day, the worst so far is selected.
-  selected_day: Int? = none,
-  route_column: Size = 0,
-  service_row: Size = 0,
-  history: List<Earlier> = [],
-  speed: Size = 2,
-  is_paused: Bool = false,
-  warning: Text = "",
+  pub selected_day: Int? = none,
+  pub route_column: Size = 0,
+  pub service_row: Size = 0,
+  pub history: List<Earlier> = [],
+  pub speed: Size = 2,
+  pub is_paused: Bool = false,
+  pub warning: Text = "",
 }
+  // No figure outlives an edit.
+  claim @study.is_of(@experiment.baseline.route)
 
 pub fn App.new(route: Route) -> App {
   App { experiment: Experiment.new(route, 1), study: Study.new(route) }
@@ -70,10 +72,8 @@ pub fn App.is_stopped(self) -> Bool { @is_paused or @screen is :route | :study }
 pub fn App.is_running(self) -> Bool { not @is_stopped() and not @experiment.is_over() }
 
 // Starts the day again, with the same passengers and the policy as it now stands.
-pub fn App.replay(edit self) { @start_day(@route()) }
-
-fn App.start_day(edit self, route: Route) {
-  @experiment = Experiment.new(route, @day)
+pub fn App.replay(edit self) {
+  @experiment = Experiment.new(@route(), @day)
   @policy_changed_at = none
 }
 

@@ -22,7 +22,7 @@ pub fn App.submit(edit self, entry: Entry) {
       return
     }
 
-    if changed != @route() { @change_field(changed) }
+    if changed != @route() { @change_route(changed, none) }
   }
 
   @dialog = none
@@ -40,7 +40,7 @@ pub fn App.add_stop(edit self) {
 
   // allow(slow-guard): the name is only a few bytes long.
   changed.stops.insert(at, new_stop("Stop {changed.stops.size + 1}"))
-  @change_stops(changed, :added(at))
+  @change_route(changed, :added(at))
   @selected_stop = at
   @dialog = :entry(Entry { field: :of_stop(at, :label), is_new_stop: true })
 }
@@ -53,14 +53,14 @@ pub fn App.remove_stop(edit self) {
 
   var changed = copy @route()
   changed.stops.remove(@selected_stop)
-  @change_stops(changed, :removed(@selected_stop))
+  @change_route(changed, :removed(@selected_stop))
 }
 
 // Leaves the smallest route there can be, to build on.
 pub fn App.clear_route(edit self) {
   cleared = Route { stops: [new_stop("Stop 1"), new_stop("Stop 2")], service: @route().service }
   has_points = @study.rows.any(row => row.trial.policy.has_points())
-  if cleared != @route() or has_points { @change_stops(cleared, :cleared) }
+  if cleared != @route() or has_points { @change_route(cleared, :cleared) }
   @selected_stop = 0
 }
 
@@ -70,25 +70,25 @@ pub fn App.undo(edit self) {
     return
   }
 
-  @start_day(earlier.route)
-  if earlier.change is some(change) {
-    lost = @study.undo_stops(earlier.route, change)
-    @fit_to_stops(lost)
-  } else {
-    @study.change_field(earlier.route)
-  }
+  @start_on(earlier.route, earlier.change, is_undo: true)
 }
 
-fn App.change_field(edit self, changed: Route) {
-  @history.push(Earlier { route: @route(), change: none })
-  @start_day(changed)
-  @study.change_field(changed)
-}
-
-fn App.change_stops(edit self, changed: Route, change: StopChange) {
+fn App.change_route(edit self, changed: Route, change: StopChange?) {
   @history.push(Earlier { route: @route(), change })
-  @start_day(changed)
-  lost = @study.change_stops(changed, change)
+  @start_on(changed, change)
+}
+
+// The live day and the study move to another route together.
+fn App.start_on(edit self, route: Route, change: StopChange?, is_undo: Bool = false) {
+  var lost = List<LostTurn>()
+  match change {
+    none => @study.change_field(route)
+    some(undone) if is_undo => lost = @study.undo_stops(route, undone)
+    some(made) => lost = @study.change_stops(route, made)
+  }
+
+  @experiment = Experiment.new(route, @day)
+  @policy_changed_at = none
   @fit_to_stops(lost)
 }
 

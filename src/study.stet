@@ -1,4 +1,6 @@
 // The planner's policies, and what each has done so far over the days that she's studying.
+part study_terms
+
 import unicode
 import ./comparison { Comparison }
 import ./policy { Marks, Policy }
@@ -21,6 +23,7 @@ pub data Row {
 }
 
 pub type Study { pub readonly rows: List<Row>, pub readonly day_count: DayCount = 20 }
+  claim 1 <= @rows.size <= 1 + 8
 
 pub fn Study.new(route: Route) -> Study {
   Study { rows: [Row { name: "Current", trial: Trial.new(route, Policy.unchanged(route)) }] }
@@ -29,6 +32,8 @@ pub fn Study.new(route: Route) -> Study {
 pub fn Study.policy(self, row: Size) -> read Policy { @rows[row].trial.policy }
 
 pub fn Study.set_current(edit self, policy: Policy) {
+  claim @policy(current_row) == policy and identical(@rows[1..], (old @rows)[1..])
+
   edit trial = @rows[current_row].trial
   if policy != trial.policy { trial = Trial.new(trial.route, policy) }
 }
@@ -52,6 +57,11 @@ fn Study.refusal(self, name: Str) -> Refusal? {
 
 // Keeps a copy of the current policy, or says why not.
 pub fn Study.keep(edit self, typed: Str) -> Refusal? {
+  spec count = old @rows.size
+  claim @rows.size == count + if result is none { 1 } else { 0 }
+  claim identical(@rows[..count], old @rows)
+  claim if result is none { @policy(count) == @policy(current_row) }
+
   name = unicode.nfc(unicode.trim(typed))
   refusal = @refusal(name)
   if refusal is none {
@@ -64,10 +74,14 @@ pub fn Study.keep(edit self, typed: Str) -> Refusal? {
 pub fn Study.drop_kept(edit self, row: Size) {
   require row != current_row
 
+  claim identical(@rows, (old @rows)[..row] + (old @rows)[row + 1..])
+
   @rows.remove(row)
 }
 
 pub fn Study.make_current(edit self, row: Size) {
+  claim @policy(current_row) == (old self).policy(row) and identical(@rows[1..], (old @rows)[1..])
+
   if @policy(row) != @policy(current_row) {
     @rows[current_row].trial = @rows[row].trial.finished_part()
   }
@@ -87,6 +101,8 @@ pub fn Study.counted_days(self, row: Size) -> [Comparison] {
 }
 
 pub fn Study.set_day_count(edit self, count: DayCount) {
+  claim has_same_policies(@rows, old @rows)
+
   @day_count = count
   for edit row in @rows {
     if row.trial.days.size >= count { row.trial.give_up_day() }
@@ -98,6 +114,8 @@ pub fn Study.is_finished(self) -> Bool { @rows.all(row => row.trial.days.size >=
 // Plays up to this much of one day. A day that has begun is finished first, so that only one day's
 // people are ever in memory. Then the policy that's furthest behind has its turn.
 pub fn Study.work(edit self, seconds: Size) {
+  claim has_same_policies(@rows, old @rows)
+
   if @is_finished() { return }
   next = @rows.find_min_by(row => (not row.trial.is_mid_day(), row.trial.days.size))
     else panic("there's always a current policy")
@@ -106,6 +124,8 @@ pub fn Study.work(edit self, seconds: Size) {
 
 // Follows an edit that leaves every stop in its place.
 pub fn Study.change_field(edit self, route: Route) {
+  claim has_same_policies(@rows, old @rows) and @is_of(route)
+
   for edit row in @rows { row.trial = Trial.new(route, row.trial.policy) }
 }
 
@@ -113,6 +133,20 @@ pub fn Study.change_field(edit self, route: Route) {
 pub data LostTurn { row: Size, stop: Size }
 
 pub fn Study.change_stops(edit self, route: Route, change: StopChange) -> List<LostTurn> {
+  claim @rows.size == old @rows.size and @is_of(route)
+  claim every at, row in @rows {
+    before = (old @rows)[at]
+    row.is_restart_of(before)
+      and row.earlier_marks == before.earlier_marks + [before.trial.policy.marks]
+  }
+
+  // No point moves to another stop.
+  claim every at, row in @rows {
+    every stop, marks in row.trial.policy.marks {
+      is_left_of(marks, carried((old self).policy(at).marks, change, stop), route, stop)
+    }
+  }
+
   var lost = List<LostTurn>()
   for at, edit row in @rows {
     row.earlier_marks.push(row.trial.policy.marks)
@@ -127,6 +161,18 @@ pub fn Study.change_stops(edit self, route: Route, change: StopChange) -> List<L
 // was kept since then has no earlier points to go back to, so it keeps those at the stops that
 // remain.
 pub fn Study.undo_stops(edit self, route: Route, change: StopChange) -> List<LostTurn> {
+  claim @rows.size == old @rows.size and @is_of(route)
+  claim every at, row in @rows {
+    before = (old @rows)[at]
+    row.is_restart_of(before) and every stop, marks in row.trial.policy.marks {
+      if before.earlier_marks.last() is some(earlier) {
+        is_left_of(marks, earlier.get(stop), route, stop)
+      } else {
+        is_left_of(marks, carried_back(before.trial.policy.marks, change, stop), route, stop)
+      }
+    }
+  }
+
   var lost = List<LostTurn>()
   for at, edit row in @rows {
     marks = row.earlier_marks.pop() else row.trial.policy.marks_after(change.undone(), route)

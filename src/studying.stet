@@ -9,12 +9,26 @@ pub data Answer { typed: Text = "", refusal: Text = "" }
 // A row of the study, and the day on which she wants to watch its policy.
 pub data Choice { row: Size, day: Int }
 
+// Whether the live day, its route and the current policy are all as they were.
+spec fn App.has_live_day_of(self, before: App) -> Bool {
+  identical(@experiment, before.experiment)
+    and @policy() == before.policy()
+    and (@day, @policy_changed_at, @speed, @is_paused)
+      == (before.day, before.policy_changed_at, before.speed, before.is_paused)
+}
+
 pub fn App.is_studying(self) -> Bool { @screen is :study and not @study.is_finished() }
 
-pub fn App.study_for(edit self, seconds: Size) { @study.work(seconds) }
+pub fn App.study_for(edit self, seconds: Size) {
+  claim @has_live_day_of(old self)
+
+  @study.work(seconds)
+}
 
 // An empty answer keeps the number as it is.
 pub fn App.submit_day_count(edit self, typed: Str) {
+  claim @has_live_day_of(old self)
+
   @dialog = none
   text = unicode.trim(typed)
   if text.to_int() is some(number) and DayCount.of(number) is some(count) {
@@ -39,11 +53,15 @@ pub fn App.ask_for_name(edit self) {
 }
 
 pub fn App.keep(edit self, name: Str) {
+  claim @has_live_day_of(old self)
+
   @dialog = none
   if @study.keep(name) is some(refusal) { @dialog = :name(Answer { refusal: refusal.reason }) }
 }
 
 pub fn App.drop_selected(edit self) {
+  claim @has_live_day_of(old self)
+
   if @selected_policy == current_row {
     @warning = "Only a kept policy can be dropped."
     return
