@@ -95,6 +95,17 @@ test "asking to clear leaves the file as it was written, unless she answers y" {
   expect io.read_text("route.json") == hers
 }
 
+test "a study runs by itself, and neither it nor a kept policy touches the route's file" {
+  run_as_written()
+  Env.arguments = ["route.json"]
+  hers = route_file.to_json(route.sample()) + "\n"  // A save would drop the blank line.
+  io.save("route.json", hers)
+  Stdin.after(1s, "6d1\rHkall\r")
+  Stdin.after(3s, "q")
+  expect main() == 0 and Stdout.out.contains("-4:25")
+  expect io.read_text("route.json") == hers
+}
+
 test "Ctrl-Z suspends the program, except at the question" {
   run_as_written()
   (keys, takeovers) = each(("4\x1a", 2), ("4c\x1an", 1))

@@ -1,7 +1,12 @@
+import clock { FakeClock }
 import ./desk { Desk, down, left, right, up }
 import ./fields { ServiceField }
 import ./route { Stop, sample }
 import ./trip { Trip }
+
+// Each reading of the clock takes a millisecond, so that the study's work in a frame comes to an
+// end.
+with Clock = FakeClock { step: 1 }
 
 // Watches until the policy has a bus do this.
 fn Desk.watch_for(edit self, measure: Measure) {
@@ -559,6 +564,7 @@ type Action = key(u8) | number(u8) | resize(u8, u8) | watch
 
 test "no keys or window size can break a screen" (actions: List<Action>) {
   var desk = Desk.new()
+  desk.press(each("", "6Tkturns\rH"))
   for action in actions {
     match action {
       :key(choice) => {

@@ -41,6 +41,13 @@ fn main() {
   terminal.add("HST+++2".bytes)
   wait_for(terminal, edit screen, "Day 1  1h")
   wait_for(terminal, edit screen, "worse off, by")
+
+  // One day of this would take minutes, so these keys are answered in the middle of it.
+  terminal.add("6d200\r".bytes)
+  wait_for(terminal, edit screen, "0 of 200")
+  _ = tasks.sleep(500ms)
+  terminal.add("v".bytes)
+  wait_for(terminal, edit screen, "Stops: Current")
   terminal.add("q".bytes)
 
   // Read to the end, since it can't end while the terminal's buffer is full.
