@@ -29,6 +29,7 @@ For a first try, press `H` to hold at every stop, `r` to start the day again and
 | `3` | Each person from the selected stop who is worse off, and what happened to them |
 | `4` | Enter the stops, their demand and the service. There, `c` asks whether to clear every stop, and only `y` does it |
 | `5` | A time-distance chart, where bunching is lines that run together |
+| `6` | Study policies over many days, side by side |
 | `←` `→` | Select a stop |
 | `h` | Hold a bus here while its gap ahead is shorter than its gap behind |
 | `s` | Let a crowded bus drop off here without picking up |
@@ -53,6 +54,28 @@ You can also write a route's file yourself. `draw` is a stop's popularity as a d
       "service": {"buses": 3, "capacity": 70, "hours": 3,
                   "seconds_to_board": 3, "seconds_to_alight": 1, "seconds_to_turn": 45}
     }
+
+## Studying policies
+One day misleads: on the sample route, holding at Depot adds 3:09 to the average trip on day 4, and saves 3:05 on day 10. Screen `6` plays days 1 to 20 under the current policy and each one that you keep.
+
+    Policy        days   wait   ride   trip  worse by 5 min helped hurt
+    Current   20 of 20      ·      ·      ·      0        0      0    0
+    depot     20 of 20  -1:04  +0:18  -0:47  38002    10641     16    4
+    all       20 of 20  -5:39  +1:01  -4:40  21728     1109     20    0
+
+Those are the changes in the average wait, ride and whole trip, how many people are worse off, how many by 5 minutes or more, and the days on which the total trip time fell and rose. The study works only while its screen is showing, and the live day stands still meanwhile.
+
+| Key | What it does there |
+|-|-|
+| `v` | Cycle through Policies, Stops (screen `2` for the selected policy, over all its days) and Days (its worst day first) |
+| `↑` `↓` | Select a row |
+| `d` | Set the number of days, from 1 to 200 |
+| `k` | Keep a copy of the current policy, under a name of 1 to 12 characters. You can keep eight, until you quit |
+| `x` | In Policies, drop the selected kept policy, for good |
+| Enter | Make a copy of the selected policy current, and replay the live day, or in Days the selected one. It asks first if that would lose points that you haven't kept |
+| PgUp PgDn | In Policies, scroll a long list of points |
+
+The policy keys still change the current policy, which starts its figures again. An edit to the route starts them all again, and kept points stay with their stops.
 
 ## What's proved
 **The two copies**
@@ -81,12 +104,22 @@ You can also write a route's file yourself. `draw` is a stop's popularity as a d
 - Each copy's total of those left behind is the number of people marked as left behind in that copy, once each.
 - Each stop's list has everyone who is worse off, once, with the worst first, and nobody else.
 
+**The study**
+- Each finished day's figures are the comparison that you'd get by playing that day from its start until everyone has arrived, under that row's policy and on the live day's route, as they now stand.
+- Each total, overall and at a stop, is the sum of the days that it's given, and the list of days has each of them once.
+- The study's work, setting its days, keeping and dropping never change the live day, the current policy or the route.
+- Keeping adds a copy of the current policy, and dropping removes just its row. Those, the study's work and changing the current policy leave every other kept policy as it was.
+- Editing a field changes no policy. When stops are added, removed or cleared, every policy keeps its thresholds, and no point moves to another stop or is lost from one that remains, except a turn at an end of the line. An undo gives a policy the points that it last set aside, or if it has none, treats it in that same way.
+
 The proofs are about steps that finish. They don't show that a day ends, or that the program can't crash.
 
 ## What's only tested
 - Everyone does get to their stop in the end, under any policy.
 - The policy that you set with the keys is the one that your copy runs, and changing only its thresholds leaves the copies identical.
 - The screens. The proofs stop at the totals and the lists, so handing the comparison the two copies the right way round, the averages, and every row, sentence and drawing are only tested. So are the overall waiting and riding times.
+- The study's screen and keys: which days and which policy each view adds up, the order of the days, how many were helped and hurt, which names are refused, and when Enter asks.
+- That an edit tells the study which stop it added or removed, and that a run of undos brings back the right points each time.
+- That the study answers keys as it works, and holds only one day's people at a time.
 - Who counts as put off, how long each person was held, and that people join the back of the right queue.
 - How many people turn up, and editing and saving a route. That includes that asking to clear it changes nothing until you answer `y`.
 
