@@ -118,7 +118,7 @@ The proofs are about steps that finish. They don't show that a day ends, or that
 - The policy that you set with the keys is the one that your copy runs, and changing only its thresholds leaves the copies identical.
 - The screens. The proofs stop at the totals and the lists, so handing the comparison the two copies the right way round, the averages, and every row, sentence and drawing are only tested. So are the overall waiting and riding times.
 - The study's screen and keys: which days and which policy each view adds up, the order of the days, how many were helped and hurt, which names are refused, and when Enter asks.
-- That an edit tells the study which stop it added or removed, and that a run of undos brings back the right points each time.
+- That an edit tells the study what it changed, and that a run of undos brings back the right points each time.
 - That the study answers keys as it works, and holds only one day's people at a time.
 - Who counts as put off, how long each person was held, and that people join the back of the right queue.
 - How many people turn up, and editing and saving a route. That includes that asking to clear it changes nothing until you answer `y`.

@@ -140,7 +140,13 @@ pub fn Study.change_stops(edit self, route: Route, change: StopChange) -> List<L
       and row.earlier_marks == before.earlier_marks + [before.trial.policy.marks]
   }
 
-  // No point moves to another stop.
+  // No stop is left out, and no point moves to another stop.
+  claim if stops_added(change) is some(more) {
+    every at, row in @rows {
+      row.trial.policy.marks.size == (old self).policy(at).marks.size + more
+    }
+  }
+
   claim every at, row in @rows {
     every stop, marks in row.trial.policy.marks {
       is_left_of(marks, carried((old self).policy(at).marks, change, stop), route, stop)
@@ -170,6 +176,15 @@ pub fn Study.undo_stops(edit self, route: Route, change: StopChange) -> List<Los
       } else {
         is_left_of(marks, carried_back(before.trial.policy.marks, change, stop), route, stop)
       }
+    }
+  }
+
+  claim every at, row in @rows {
+    before = (old @rows)[at]
+    if before.earlier_marks.last() is some(earlier) {
+      row.trial.policy.marks.size == earlier.size
+    } else if stops_added(change) is some(more) {
+      row.trial.policy.marks.size == before.trial.policy.marks.size - more
     }
   }
 

@@ -36,6 +36,14 @@ spec fn carried_back(before: [Marks], change: StopChange, stop: Int) -> Marks? {
   }
 }
 
+spec fn stops_added(change: StopChange) -> Int? {
+  match change {
+    :added(_) => 1
+    :removed(_) => -1
+    :cleared => none
+  }
+}
+
 // Whether a stop has just these points, less a turn if it's at an end of the line.
 spec fn is_left_of(marks: Marks, had: Marks?, route: Route, stop: Size) -> Bool {
   had is some(was) and marks == Marks { ..was, turns: was.turns and route.can_turn_at(stop) }
