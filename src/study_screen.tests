@@ -408,3 +408,11 @@ test "on a long route, Stops scrolls and keeps its totals and sentences in sight
   desk.finish_study()
   expect ["Street 29", "Everyone", "Put off early"].all(text => desk.screen().contains(text))
 }
+
+test "all of a shorter study's days are in sight, though she had scrolled past them" {
+  var desk = quiet_study(1)
+  desk.press("d200\rvv")
+  desk.finish_study()
+  desk.press("{down.repeat(each(60, 199))}d8\r")
+  expect desk.day_rows().map(row => row.first_bytes(1)).join("") == "71234568"
+}

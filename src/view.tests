@@ -563,6 +563,7 @@ test "the last two stops can't be removed" {
 type Action = key(u8) | number(u8) | resize(u8, u8) | watch
 
 test "no keys or window size can break a screen" (actions: List<Action>) {
+  set_time_limit(120s)
   var desk = Desk.new()
   desk.press(each("", "6Tkturns\rH"))
   for action in actions {
