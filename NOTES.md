@@ -1,7 +1,7 @@
 # Notes
 
 ## Open questions
-- Should clearing a route that's already just the two blank stops clear the kept policies' points? They behave as the current one's do, which are cleared, but a kept policy changes only when the stops do. For now a clear always counts as replacing the stops, so they're cleared, and `u` brings them back.
+- Should a step run on past "Hold for at most"? The ticket has a bus wait a whole step, and doesn't mention the limit, but rule 3 says never past it. For now the limit wins, and cuts the last step short: with steps of 1:00 and a limit of 1:30, the second step lasts 0:30. The other way to keep rule 3 would be not to begin a step that doesn't fit, but then a step longer than the limit would hold no bus at all.
 
 ## Rules that must always hold
 1. Both copies get exactly the same passengers at the same times.
@@ -18,12 +18,16 @@
 12. A study's figures are exactly what I'd get by playing each counted day from its start, on the route and policy as they now stand, counting everyone once.
 13. Studying, keeping and dropping never change the live day, my current policy or my route.
 14. A kept policy changes only when the stops do, and its points never move to another stop.
+15. With steps of 0:01, every trip is exactly as it is when the gaps are looked at in every second that a bus is ready.
+16. A change in the gaps never ends a step early.
 
 ## Other rules
 The owner has settled these:
 - The loop runs out along a street and back, with its first stop at one end. A bus turns by crossing to the stop that faces it: the second faces the last, and so on. Everyone is put off, even those whose stop it will still reach.
 - Only the route is saved, and only if a file is named. The policy isn't, and kept policies last until I quit.
 - A gap is the seconds of driving between two buses. Time that they'll spend at stops isn't guessed at.
+- Holds go in steps of 0:01, or of 0:10 to 5:00 by tens, at every holding point. The step is a threshold, and starts at 0:01. A bus that's ready, with a shorter gap ahead than behind, waits for one step, even if another catches up or passes. Boarding counts toward the step. After it, the bus finishes boarding, and its gaps are looked at again as soon as it's ready.
+- Clearing a holding point ends a step there at once. If I change the length during a step, it's over once it has lasted the new length.
 - Anyone whose whole trip is longer with the policy than without is worse off, even by a second. People count under the stop where they first waited.
 - In deciding a turn, another bus is behind by the time that it needs to reach this stop. For one that's crossing, that's the seconds that it has left, plus the drive onward from where it rejoins, and may be more than a lap. Exactly the turning gap is within it.
 - For the check across the street, holding and the drawings, a bus that's crossing counts as being short of the stop where it rejoins, by the seconds that it has left to cross.
@@ -32,6 +36,7 @@ The owner has settled these:
 - The file is only read at the start. If an editor or another window changes it after that, it's left alone: the screen says that edits here aren't saved, and the route is printed on quitting. A file that has been removed is written again.
 - `c` on the route's screen asks before it clears, and only `y` clears. Esc, Enter, `n`, `c` and `q` just close the question. Other keys are ignored while it's open, except that Ctrl-C ends the program.
 - Clearing the route clears its holding, skipping and turning points too. Undoing that, or the adding or removing of a stop, puts those points back as they were. Undoing an edit to a field leaves them alone.
+- A clear always counts as replacing the stops, even if they're just the two blank ones, so it clears every policy's points.
 - Through those edits and their undoing, a kept policy's points behave as the current one's do. One that was kept after the edit being undone keeps its points at the stops that remain, which is none for a clear.
 - A study runs days 1 to 20, or to any number from 1 to 200, under the current policy and up to eight kept ones. It works only while its screen is showing, whatever the speed or pause, and the live day stands still meanwhile. Only finished days count.
 - Changing the current policy discards its figures alone. Editing the route discards all figures. Changing screens discards none.
@@ -46,6 +51,8 @@ And the rest:
 - Buses may overtake, and several may load at one stop together. Of two at one stop, the first to arrive is ahead. One that pulls away is ahead from that very second.
 - Time aboard counts as riding, even at a stop or in a hold. A trip that isn't over counts with its time so far.
 - People may board a held bus. At the hold's limit, it finishes boarding before it leaves.
+- A step that's over stays over, even if I lengthen the step, raise the limit or set the point again while the bus is still boarding. One that has lasted exactly its length is over.
+- Buses only see my policy while the clock moves, so a change that I take back while it stands still ends no step.
 - Crowding is judged after the drop-offs.
 - A turn is decided once, after the drop-offs. In that decision, any other bus that's putting people off counts as if it began crossing at that moment, in the gaps on both sides of the street. So one that's about to cross to this side can be the bus that's close behind. Holding goes by where the buses really are.
 - A turn that has begun is finished, however close other buses have come since.
@@ -57,7 +64,7 @@ And the rest:
 - The speed that's shown is the one asked for. A day with millions of trips runs slower.
 - A study plays one day at a time, for whichever policy has finished the fewest. Changing the number of days discards no finished day, and a copy of a policy starts with the original's figures.
 - Spaces around a name are dropped, capitals make it a different name, and a letter with its accents is one character. With eight kept, `k` still opens its box, which says why it takes no name. An empty answer to `d` keeps the number.
-- Two policies match if their points and all three thresholds do.
+- Two policies match if their points and all four thresholds do.
 - `h`, `s`, `t`, their capitals and `w` select Current in the study, on whichever screen they're pressed. Keeping a policy leaves the selection where it is. The row that's selected in Stops is the selected stop.
 - In Days, the top row is selected until I move. After that the selection stays with its day as others finish.
 - Enter in the study leaves the speed and the pause as they are, as `r` does. At its question, Esc, Enter, `n` and `q` say no.
