@@ -1,12 +1,16 @@
 // One bus: where it is, what it's doing and who is on it.
-import ./policy { Measure }
+import ./policy { Measure, Policy }
 import ./route { Capacity }
+
+// A hold is a run of steps, from when the bus was first ready to leave. This has the latest step,
+// which may be over.
+pub data Hold { since: Size, step_began: Size, step_ends: Size }
 
 pub type Activity =
   | driving
   | unloading
   | loading
-  | holding(since: Size)
+  | holding(Hold)
   | skipping  // Driving on from a stop where it picked nobody up.
   | emptying  // Putting everyone off, in order to turn.
   | turning
@@ -49,6 +53,23 @@ pub fn Bus.head_for(edit self, stop: Size, arrival: Size, activity: Activity) {
   @stop = stop
   @reaches_stop_at = arrival
   @busy_until = arrival
+}
+
+pub fn Bus.is_mid_step(self, now: Size) -> Bool {
+  @activity is :holding(hold) and now < hold.step_ends
+}
+
+// Has a step that's under way follow the policy as it now stands. One that's over stays over.
+pub fn Bus.retime_step(edit self, policy: Policy, now: Size) {
+  if @activity is :holding(hold) and now < hold.step_ends {
+    step_ends = if policy.marks[@stop].holds {
+      policy.end_of_step(hold.step_began, hold.since)
+    } else {
+      now
+    }
+
+    @activity = :holding(Hold { ..hold, step_ends })
+  }
 }
 
 pub fn Bus.seconds_from_stop(self, now: Size) -> Size { max(@reaches_stop_at - now, 0) }

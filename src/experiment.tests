@@ -125,6 +125,7 @@ data Town {
   max_hold: Brief,
   crowded_at: Percent,
   turn_gap: Brief,
+  hold_step: Brief,
 }
 
 fn Town.route(self) -> Route {
@@ -152,6 +153,7 @@ fn Town.policy(self) -> Policy {
     max_hold: @max_hold,
     crowded_at: @crowded_at,
     turn_gap: @turn_gap,
+    hold_step: @hold_step,
   }
 }
 

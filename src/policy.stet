@@ -28,6 +28,7 @@ fn Marks.set(edit self, measure: Measure, is_on: Bool) {
 }
 
 pub type Percent = Int where 1 <= it <= 100
+pub type StepLength = Int where 1 <= it <= 300
 
 pub data Policy {
   // There's one for each stop.
@@ -37,6 +38,8 @@ pub data Policy {
   crowded_at: Percent = 60,
   // A bus may turn when the one behind is no further off than this.
   turn_gap: Seconds = 60,
+  // A held bus waits this many seconds before its gaps are looked at again.
+  hold_step: StepLength = 1,
 }
 
 pub fn Policy.unchanged(route: Route) -> Policy {
@@ -79,14 +82,19 @@ pub fn Policy.marks_after(self, change: StopChange, route: Route) -> List<Marks>
   marks
 }
 
-// Whether a bus that's ready to leave should stay for another second.
+// Whether a bus that's ready to leave, and isn't in a step of a hold, should begin one.
 pub fn Policy.should_hold(self, stop: Size, gaps: Gaps, seconds_held: Int) -> Bool {
   claim result == (@marks[stop].holds and gaps.ahead < gaps.behind and seconds_held < @max_hold)
 
-  // Holding never keeps a bus in the way of one that has caught up with it.
+  // A bus never begins a step in the way of one that has caught up with it.
   claim if gaps.behind == 0 and gaps.ahead >= 0 { not result }
 
   @marks[stop].holds and gaps.ahead < gaps.behind and seconds_held < @max_hold
+}
+
+// When a step of a hold is over. The hold's limit cuts its last step short.
+pub fn Policy.end_of_step(self, step_began: Size, held_since: Size) -> Size {
+  min(step_began + @hold_step, held_since + @max_hold)
 }
 
 // Whether a bus should leave without picking up. `load` is who is left after the drop-offs, and

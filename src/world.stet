@@ -2,7 +2,7 @@
 // only because each passenger takes time to get on and off.
 part world_terms
 
-import ./bus { Activity, Bus, Cabin }
+import ./bus { Activity, Bus, Cabin, Hold }
 import ./demand { Rider }
 import ./gaps { Gaps, Spot }
 import ./policy { Policy }
@@ -197,6 +197,8 @@ pub fn World.step(edit self, newcomers: [Rider], policy: Policy) {
     invariant @has_times_of(old self)
     invariant every done in 0..number { @buses[done].busy_until > @now }
 
+    // A change of policy can end a step even while the bus is busy boarding.
+    @buses[number].retime_step(policy, @now)
     while @buses[number].busy_until <= @now { @act(number, policy) }
   }
 
@@ -324,9 +326,11 @@ fn World.act(edit self, number: Size, policy: Policy) {
     if is_left or (old @trips)[person].was_left_behind { trip.was_left_behind }
   }
 
-  // A bus that's ready to leave is held just when the rule says, and otherwise drives on.
+  // A bus that's ready to leave is held just when it's in a step or the rule begins one, and
+  // otherwise drives on.
   claim if (old self).is_ready(before) {
-    if (old self).may_hold(number, hold_start(before, @now), policy) {
+    if has_step_left(before, @now)
+        or (old self).may_hold(number, hold_start(before, @now), policy) {
       @buses[number].activity is :holding(_) and @buses[number].busy_until == @now + 1
     } else {
       @buses[number].activity is :driving
@@ -342,8 +346,8 @@ fn World.act(edit self, number: Size, policy: Policy) {
   }
 
   // A hold is timed from when the bus was first ready to leave, whoever has boarded since.
-  claim if @buses[number].activity is :holding(since) {
-    since == hold_start(before, @now)
+  claim if @buses[number].activity is :holding(hold) {
+    hold.since == hold_start(before, @now)
       and (before.activity is :holding(_) or (old self).is_ready(before))
   }
 
@@ -358,7 +362,7 @@ fn World.act(edit self, number: Size, policy: Policy) {
     :driving | :skipping => @buses[number].activity = :unloading
     :unloading => if not @deliver_one(number) { @serve_or_pass_over(number, policy) }
     :loading => if not @board_one(number) { @hold_or_leave(number, @now, policy) }
-    :holding(since) => if not @board_one(number) { @hold_or_leave(number, since, policy) }
+    :holding(hold) => if not @board_one(number) { @hold_or_leave(number, hold.since, policy) }
     :emptying => if not @put_off_one(number) { @turn(number) }
     // It came here to pick up, so it doesn't ask whether to turn again.
     :turning => @serve(number)
@@ -477,18 +481,24 @@ fn World.board_one(edit self, number: Size) -> Bool {
   true
 }
 
-// The gaps are measured again each second, so a hold ends as soon as they're even.
+// The gaps are only measured between steps. A bus waits a second at a time, so that people can
+// board.
 fn World.hold_or_leave(edit self, number: Size, ready_since: Size, policy: Policy) {
   proved require @is_standing(number)
 
-  claim (@buses[number].activity is :holding(_)) == (old self).may_hold(number, ready_since, policy)
+  claim (@buses[number].activity is :holding(_))
+    == (has_step_left(old @buses[number], @now) or (old self).may_hold(number, ready_since, policy))
 
-  if not policy.should_hold(@buses[number].stop, @gaps_around(number), @now - ready_since) {
-    return @drive_on(number, :driving)
+  if not @buses[number].is_mid_step(@now) {
+    if not policy.should_hold(@buses[number].stop, @gaps_around(number), @now - ready_since) {
+      return @drive_on(number, :driving)
+    }
+
+    step_ends = policy.end_of_step(@now, ready_since)
+    @buses[number].activity = :holding(Hold { since: ready_since, step_began: @now, step_ends })
   }
 
   edit bus = @buses[number]
-  bus.activity = :holding(ready_since)
   bus.busy_until = @now + 1
   for rider in bus.cabin.riders { @trips[rider].seconds_held += 1 }
 }

@@ -53,6 +53,10 @@ fn holding_at(stop: Size, max_hold: route.Seconds) -> Policy {
   policy
 }
 
+fn Activity.held_since(self) -> Size? {
+  if self is :holding(hold) { hold.since } else { none }
+}
+
 // Bus 0 loses a minute to this crowd. So at time 100, bus 1 is at stop 4, with gaps of 240 ahead
 // and 360 behind.
 const minute_of_boarding = crowd(20, 0, 5)
@@ -60,7 +64,7 @@ const minute_of_boarding = crowd(20, 0, 5)
 test "a bus is held until the gaps are even" {
   policy = holding_at(4, 90)
   var world = run(hexagon(2, 50), minute_of_boarding, 160, policy)
-  expect world.buses[1].activity == :holding(100)
+  expect world.buses[1].activity.held_since() == 100
   world.run_until(161, policy)
   expect world.buses[1].activity == :driving
   expect world.gaps_around(1) == Gaps { ahead: 300, behind: 300 }
@@ -75,7 +79,8 @@ test "a hold grows if the bus behind is delayed in the meantime" {
   riders = crowd(60, 0, 1)
   expect run(hexagon(3, 99), riders, 200, holding_at(5, 600)).buses[2].activity == :driving
   expect run(hexagon(3, 99), riders + crowd(60, 3, 4), 200, holding_at(5, 600)).buses[2].activity
-    == :holding(100)
+      .held_since()
+    == 100
 }
 
 test "the late bus isn't held" {
@@ -89,6 +94,107 @@ test "someone can board a held bus, and the rest of the hold counts as riding" {
   world.step([Rider { origin: 4, destination: 5, appeared: 120 }], policy)
   world.run_until(300, policy)
   expect world.times()[20] == (0, 140) and world.trips[20].seconds_held == 37
+}
+
+fn in_steps(hold_step: policy.StepLength, max_hold: route.Seconds = 420) -> Policy {
+  Policy { ..holding_at(4, max_hold), hold_step }
+}
+
+// Bus 1's hold begins at time 100, and its gaps are even from 160.
+fn held_until(time: Size, policy: Policy) -> World {
+  run(hexagon(2, 50), minute_of_boarding, time, policy)
+}
+
+// Runs a second in which people turn up at the holding point. Each takes 3 seconds to board.
+fn World.bring(edit self, count: Size, policy: Policy) {
+  @step(List.filled(count, Rider { origin: 4, destination: 5, appeared: @now }), policy)
+}
+
+// Runs until bus 1 pulls away from the holding point, and returns when it did.
+fn World.departure(edit self, policy: Policy) -> Int {
+  while @buses[1].stop == 4 { @step([], policy) }
+  @now - 1
+}
+
+test "a bus is held for whole steps, until the gaps are even at the end of one" {
+  (policy, leaves) = each(
+    (in_steps(1), 160),
+    (in_steps(20), 160),
+    (in_steps(40), 180),
+    (in_steps(50), 200),
+    (in_steps(300), 400),
+  )
+
+  var world = held_until(100, policy)
+  expect world.departure(policy) == leaves
+}
+
+test "the limit cuts a step short" {
+  policy = in_steps(each(50, 90, 300), max_hold: 90)
+  var world = held_until(100, policy)
+  expect world.departure(policy) == 190
+}
+
+test "a step goes on while another bus catches up and passes" {
+  // Bus 2 loses 40 seconds, so bus 1 is held from time 300. Bus 0 loses 18, and is crowded enough
+  // to skip.
+  var world = run(hexagon(6, 10), crowd(6, 0, 5) + crowd(10, 2, 3), 300), policy = in_steps(200)
+  policy.marks[4].skips = true
+  world.run_until(420, policy)
+  expect world.buses[0].stop == 5 and world.buses[1].activity.held_since() == 300
+  expect world.departure(policy) == 500
+}
+
+test "boarding counts toward a step, and only the rest of it as being held" {
+  policy = in_steps(70)
+  var world = held_until(120, policy)
+  world.bring(5, policy)
+  expect world.departure(policy) == 170 and world.trips[20].seconds_held == 35
+}
+
+test "after a step, a bus finishes boarding, and only then leaves or begins another" {
+  policy = in_steps(40)
+  var world = held_until(135, policy)
+  (people, leaves) = each((5, 150 + 40), (10, 165))
+  world.bring(people, policy)
+  expect world.departure(policy) == leaves
+}
+
+test "a step follows a change to its length, the limit or the holding point" {
+  var world = held_until(165, in_steps(100))
+  (changed, leaves) = each(
+    (in_steps(120), 220),
+    (in_steps(70), 170),
+    (in_steps(60), 165),
+    (in_steps(100, max_hold: 80), 180),
+    (in_steps(100, max_hold: 10), 165),
+    (Policy { ..in_steps(100), marks: no_changes.marks }, 165),
+  )
+
+  expect world.departure(changed) == leaves
+}
+
+test "raising the limit in time lets a step run its length" {
+  var world = held_until(165, in_steps(100, max_hold: 70))
+  expect world.departure(in_steps(100)) == 200
+}
+
+test "a step that ended while someone was boarding isn't brought back" {
+  policy = in_steps(100)
+  var world = held_until(165, policy)
+  world.bring(1, policy)
+  world.step([], each(in_steps(60), in_steps(100, max_hold: 60), Policy {
+    ..policy,
+    marks: no_changes.marks,
+  }))
+
+  expect world.departure(policy) == 168
+}
+
+test "a step can be lengthened until it has lasted its length" {
+  (time, leaves) = each((169, 200), (170, 170))
+  var world = held_until(time, in_steps(70))
+  expect world.departure(in_steps(100)) == leaves
 }
 
 fn skipping_at(stop: Size) -> Policy {
@@ -245,7 +351,7 @@ test "a bus that has just crossed picks up, where one that drove there would tur
 }
 
 test "for holding, a bus that's putting people off is where it really is" {
-  expect decision(holding_at(0, 90), 0, 1, :emptying) == :holding(0)
+  expect decision(holding_at(0, 90), 0, 1, :emptying).held_since() == 0
   expect decision(holding_at(3, 90), 3, 2, :emptying) == :driving
 }
 
@@ -268,7 +374,7 @@ fn follower_activity(leader: Size, activity: Activity, policy: Policy) -> Activi
 }
 
 test "a bus is held when the one in front pulls away in the same second" {
-  expect follower_activity(each(0, 1), :loading, holding_at(1, 90)) == :holding(10)
+  expect follower_activity(each(0, 1), :loading, holding_at(1, 90)).held_since() == 10
 }
 
 test "a bus doesn't turn because the one in front pulls away in the same second" {
@@ -301,7 +407,11 @@ fn is_left_behind(other_activity: Activity) -> Bool {
 }
 
 test "nobody is left behind while another bus at the stop may pick them up" {
-  for activity in [Activity.unloading, :loading, :holding(0)] {
+  for activity in [
+    Activity.unloading,
+    :loading,
+    :holding(Hold { since: 0, step_began: 0, step_ends: 1 }),
+  ] {
     expect not is_left_behind(activity)
   }
 

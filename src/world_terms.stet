@@ -243,7 +243,11 @@ spec fn World.is_ready(self, bus: Bus) -> Bool {
 
 // When a bus's hold began, or would begin.
 spec fn hold_start(bus: Bus, now: Int) -> Int {
-  if bus.activity is :holding(since) { since } else { now }
+  if bus.activity is :holding(hold) { hold.since } else { now }
+}
+
+spec fn has_step_left(bus: Bus, now: Int) -> Bool {
+  bus.activity is :holding(hold) and hold.step_ends > now
 }
 
 // How far one bus is behind another. Of two in one place, the one in front is a lap behind the
