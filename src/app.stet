@@ -4,7 +4,7 @@ part editing, studying
 import unicode
 import ./experiment { Experiment }
 import ./fields { Field, StopField }
-import ./policy { Measure, Policy }
+import ./policy { Measure, Policy, Threshold }
 import ./route { Route, StopChange, min_stops, new_stop }
 import ./study { DayCount, LostTurn, Refusal, Study, current_row }
 
@@ -24,7 +24,7 @@ pub table Screen | title: Str  | key: Char {
 
 pub type Dialog =
   | help
-  | thresholds(selected: Measure)
+  | thresholds(selected: Threshold)
   | entry(Entry)
   | confirm_clear
   | day_count(Answer)
@@ -108,9 +108,9 @@ pub fn App.toggle_everywhere(edit self, measure: Measure) {
   @change_policy(changed)
 }
 
-pub fn App.adjust(edit self, measure: Measure, steps: Int) {
+pub fn App.adjust(edit self, threshold: Threshold, notches: Int) {
   var changed = copy @policy()
-  changed.adjust(measure, steps)
+  changed.adjust(threshold, notches)
   @change_policy(changed)
 }
 

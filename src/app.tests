@@ -7,7 +7,7 @@ type Step =
   | next_stop
   | toggle(Measure)
   | toggle_everywhere(Measure)
-  | adjust(Measure, i8)
+  | adjust(Threshold, i8)
   | remove_stop
   | clear_route
   | undo
@@ -24,7 +24,7 @@ test "whatever she does, the notice has the time of the day's last real change" 
       :next_stop => app.select_next()
       :toggle(measure) => app.toggle(measure)
       :toggle_everywhere(measure) => app.toggle_everywhere(measure)
-      :adjust(measure, notches) => app.adjust(measure, notches)
+      :adjust(threshold, notches) => app.adjust(threshold, notches)
       :remove_stop => app.remove_stop()
       :clear_route => app.clear_route()
       :undo => app.undo()
@@ -91,7 +91,7 @@ type FewDays = Int where 1 <= it <= 3
 
 type StudyStep =
   | mark(u8, Measure)
-  | adjust(Measure)
+  | adjust(Threshold)
   | keep
   | drop(u8)
   | watch(u8)
@@ -115,7 +115,7 @@ fn take_step(edit app: App, edit model: Model, step: StudyStep, number: Int) {
   (stop, row) = (app.selected_stop, app.selected_policy)
   match step {
     :mark(_, measure) => app.toggle(measure)
-    :adjust(measure) => app.adjust(measure, 1)
+    :adjust(threshold) => app.adjust(threshold, 1)
     :keep => app.keep("{number}")
     :drop(_) => app.drop_selected()
     :watch(_) => app.watch(Choice { row, day: 2 })

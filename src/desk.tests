@@ -33,6 +33,11 @@ pub const down = "\x1b[B"
 pub const right = "\x1b[C"
 pub const left = "\x1b[D"
 
+// The keys that move the length of a hold's steps up or down by this many notches.
+pub fn move_step(notches: Int) -> Text {
+  "w{down.repeat(3)}{(if notches < 0 { left } else { right }).repeat(notches.abs())}w"
+}
+
 pub fn Desk.finish_day(edit self) {
   @press("+++++")
   while @app.is_running() { @watch(1) }

@@ -3,7 +3,7 @@ import extra/term_ui as ui
 import ./app { Answer, App, Choice, Entry }
 import ./fields
 import ./look { hints }
-import ./policy { Measure }
+import ./policy { Threshold }
 import ./study { max_name_length }
 
 const help_text = """
@@ -14,7 +14,8 @@ const help_text = """
   h    hold a bus here while its gap ahead is shorter than its gap behind
   s    let a crowded bus drop off here without picking up
   t    put everyone off here and cross the street, if a bus is close behind
-  w    say when: how long a hold, how crowded, and how close behind
+  w    say when: how long a hold, how crowded, and how close behind.
+       Set a hold's steps too: the gaps are only looked at between them
 
   A change takes effect at once. r replays the whole day with it, for the
   same people, and n brings different people.
@@ -48,14 +49,14 @@ fn help(edit app: App) {
   })
 }
 
-fn thresholds(edit app: App, selected: Measure) {
+fn thresholds(edit app: App, selected: Threshold) {
   ui.dialog("thresholds", "When to step in", width: :fixed(56), gap: 1, () => {
-    count = Measure.all.size
-    row = ui.list("measures", count, Int(selected), height: :fixed(count), at => {
-      ui.label(look.threshold(app.policy(), Measure.all[at]))
+    count = Threshold.all.size
+    row = ui.list("lines", count, Int(selected), height: :fixed(count), at => {
+      ui.label(look.threshold(app.policy(), Threshold.all[at]))
     })
 
-    app.dialog = :thresholds(Measure.all[row])
+    app.dialog = :thresholds(Threshold.all[row])
     if ui.is_pressed(:left) { app.adjust(selected, -1) }
     if ui.is_pressed(:right) { app.adjust(selected, 1) }
     hints([("↑↓", "choose"), ("←→", "change"), ("esc", "close")])

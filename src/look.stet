@@ -1,7 +1,7 @@
 // The styles and wording that the screens share.
 import extra/term_ui as ui
 import extra/tui { Color, Run, Style }
-import ./policy { Marks, Measure, Policy }
+import ./policy { Marks, Measure, Policy, Threshold }
 
 pub const plain = Style {}
 pub const muted = Style { dim: true }
@@ -29,11 +29,12 @@ pub fn initials(marks: Marks) -> List<Run> {
   })
 }
 
-pub fn threshold(policy: Policy, measure: Measure) -> Text {
-  match measure {
-    :hold => "Hold for at most {span(policy.max_hold)}"
-    :skip => "Skip pickups when at least {policy.crowded_at}% full"
-    :turn => "Turn early when the next bus is within {span(policy.turn_gap)}"
+pub fn threshold(policy: Policy, which: Threshold) -> Text {
+  match which {
+    :max_hold => "Hold for at most {span(policy.max_hold)}"
+    :crowded_at => "Skip pickups when at least {policy.crowded_at}% full"
+    :turn_gap => "Turn early when the next bus is within {span(policy.turn_gap)}"
+    :hold_step => "Hold in steps of {span(policy.hold_step)}"
   }
 }
 

@@ -27,6 +27,14 @@ fn Marks.set(edit self, measure: Measure, is_on: Bool) {
   }
 }
 
+pub type Threshold = max_hold | crowded_at | turn_gap | hold_step
+
+pub table threshold_of(measure: Measure) -> Threshold {
+  :hold => :max_hold
+  :skip => :crowded_at
+  :turn => :turn_gap
+}
+
 pub type Percent = Int where 1 <= it <= 100
 pub type StepLength = Int where 1 <= it <= 300
 
@@ -61,12 +69,17 @@ pub fn Policy.toggle_everywhere(edit self, measure: Measure, route: Route) {
   for stop in stops { @marks[stop].set(measure, is_on) }
 }
 
-// Moves a measure's threshold up or down, unless that would take it out of its range.
-pub fn Policy.adjust(edit self, measure: Measure, steps: Int) {
-  match measure {
-    :hold => @max_hold = Seconds.of(@max_hold + 10 * steps) else return
-    :skip => @crowded_at = Percent.of(@crowded_at + 5 * steps) else return
-    :turn => @turn_gap = Seconds.of(@turn_gap + 10 * steps) else return
+// Moves a threshold up or down, unless that would take it out of its range.
+pub fn Policy.adjust(edit self, threshold: Threshold, notches: Int) {
+  match threshold {
+    :max_hold => @max_hold = Seconds.of(@max_hold + 10 * notches) else return
+    :crowded_at => @crowded_at = Percent.of(@crowded_at + 5 * notches) else return
+    :turn_gap => @turn_gap = Seconds.of(@turn_gap + 10 * notches) else return
+    :hold_step => {
+      // It goes by tens, with one second in place of none.
+      tens = @hold_step / 10 + notches
+      @hold_step = StepLength.of(if tens == 0 { 1 } else { 10 * tens }) else return
+    }
   }
 }
 

@@ -6,7 +6,7 @@ import ./compare_screen
 import ./comparison { Tally, large_change }
 import ./figures
 import ./look { hints }
-import ./policy { Measure, Policy }
+import ./policy { Measure, Policy, threshold_of }
 import ./route { Route }
 import ./study { Study }
 
@@ -96,12 +96,14 @@ fn policies(edit app: App) {
     for measure in Measure.all {
       ui.styled_text([
         Run {
-          text: "{look.threshold(policy, measure)}: ",
+          text: "{look.threshold(policy, threshold_of(measure))}: ",
           style: Style { color: look.color_of(measure) },
         },
         Run { text: points(policy, measure, app.route()) },
       ])
     }
+
+    ui.label(look.threshold(policy, :hold_step), style: Style { color: look.color_of(:hold) })
   })
 
   footer(app, [("↑↓", "select"), ("enter", "make current"), ("x", "drop"), ("pgdn", "more points")])

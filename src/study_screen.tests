@@ -1,5 +1,5 @@
 import clock { FakeClock }
-import ./desk { Desk, down, left, right, up }
+import ./desk { Desk, down, left, move_step, right, up }
 import ./route { Service, Stop, new_stop }
 
 // Each reading of the clock takes a millisecond, so that a frame's work comes to an end.
@@ -378,6 +378,8 @@ test "Enter only asks if the current policy has points, is being replaced and ha
     (copy "S", false),
     ("S{down}", true),
     ("w{down}{left}w{down}{down}", true),
+    ("{move_step(1)}{down}", true),
+    ("{move_step(1)}{move_step(-1)}{down}", false),
   )
 
   desk.press("{keys}\r")
@@ -415,4 +417,58 @@ test "all of a shorter study's days are in sight, though she had scrolled past t
   desk.finish_study()
   desk.press("{down.repeat(each(60, 199))}d8\r")
   expect desk.day_rows().map(row => row.first_bytes(1)).join("") == "71234568"
+}
+
+test "the figures for five policies that hold in steps, each of which keeps its own" {
+  set_time_limit(120s)
+  var desk = Desk.new()
+  desk.press("6w{right.repeat(33)}wHkall 1\r{move_step(3)}kall 30\r{move_step(3)}kall 60\r")
+  desk.press("Hh{move_step(-6)}kdepot 1\r{move_step(6)}kdepot 60\rh")
+  kept: List<Text> = [
+    "all 1 20 of 20 -5:39 +1:01 -4:40 21732 1108 20 0",
+    "all 30 20 of 20 -5:36 +1:52 -3:45 26574 3272 20 0",
+    "all 60 20 of 20 -5:25 +3:24 -2:02 34385 10722 19 1",
+    "depot 1 20 of 20 -4:39 +0:46 -3:54 24260 3454 20 0",
+    "depot 60 20 of 20 -4:22 +0:56 -3:28 25160 5417 20 0",
+  ]
+
+  expect desk.finished_rows()[1..] == kept
+  desk.press("{down.repeat(5)}\r6")
+  expect desk.line("Current") == kept[4].replace("depot 60", "Current")
+  desk.press(move_step(-1))
+  expect desk.line("Hold in") == "Hold in steps of 0:50"
+  expect desk.line("Current") == "Current 0 of 20 · · · 0 0 0 0"
+  expect desk.names()[1..].map(name => desk.line(name)) == kept
+
+  desk.press("{down}{down}")
+  expect desk.line("Hold in") == "Hold in steps of 0:30"
+  desk.press("\r")
+  expect desk.screen().contains(`Lose it, and use "all 30"?`)
+  desk.press("yw")
+  expect desk.app.screen is :loops and desk.screen().contains("Hold in steps of 0:30")
+  desk.press("w2")
+  desk.finish_day()
+  expect desk.row("Everyone").last_items(3) == ["2482", "1409", "2:54"]
+}
+
+test "the step's line is in sight under all nine policies" {
+  var desk = desk_with_eight_kept()
+  expect desk.line("Hold in") == "Hold in steps of 0:01" and desk.screen().count("0 of 20") == 9
+}
+
+test "the live day still stands still once the study has finished" {
+  set_time_limit(120s)
+  var desk = Desk.new()
+  desk.press("{move_step(3)}H")
+  desk.watch(10)
+  expect desk.app.is_running() and desk.app.experiment.now() == 60
+  desk.press("6")
+  while desk.app.is_studying() { desk.watch(1) }
+  desk.watch(5 * app.ticks_per_second)
+  expect desk.screen().contains("20 of 20") and desk.app.experiment.now() == 60
+
+  // Nor does it make that time up afterward.
+  desk.press("1")
+  desk.watch(1)
+  expect desk.app.experiment.now() == 66
 }

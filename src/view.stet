@@ -87,7 +87,7 @@ fn policy_keys(edit app: App) {
     if take_policy_key(edit app, everywhere) { app.toggle_everywhere(measure) }
   }
 
-  if take_policy_key(edit app, 'w') { app.dialog = :thresholds(:hold) }
+  if take_policy_key(edit app, 'w') { app.dialog = :thresholds(:max_hold) }
   ui.row(() => {
     hints([("←→", "stop"), ("h", "hold"), ("s", "skip"), ("t", "turn early"), ("w", "when")])
     if app.policy_changed_at is some(time) {

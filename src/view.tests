@@ -1,6 +1,7 @@
 import clock { FakeClock }
-import ./desk { Desk, down, left, right, up }
+import ./desk { Desk, down, left, move_step, right, up }
 import ./fields { ServiceField }
+import ./policy { Policy }
 import ./route { Stop, sample }
 import ./trip { Trip }
 
@@ -211,6 +212,51 @@ test "the figures for days without a turn" {
   expect figures_after("S") == "3906 | 7:25 8:03 | 11:19 11:17 | 1364 2260 2:16 | 301 1317 | 0"
 }
 
+test "the figures for steps of 0:30 at Depot and Harbor, with skipping and a turn" {
+  points = "hS{turn_at_library}{right.repeat(2)}h"
+  expect figures_after("{points}w{right.repeat(33)}w{move_step(3)}n")
+    .starts_with("3900 | 8:11 2:10 | 11:11 11:31 | 2924 883 2:02 | 15 393 |")
+}
+
+// Day 7 of a route with hardly any riders, with a hold at its first stop. Bus A gets there now.
+fn quiet_desk(notches: Int) -> Desk {
+  var desk = Desk.new()
+  desk.app = App.new(route.Route {
+    stops: List.filled(2, Stop { name: "Halt", riders_per_hour: 1, draw: 1, seconds_to_next: 300 }),
+    service: route.Service { buses: 2, seconds_to_board: 30, hours: 1 },
+  })
+
+  desk.press("hw{right.repeat(33)}w{move_step(notches)}{"n".repeat(6)}+++")
+  desk.watch(6)
+  desk.press("-----")
+  expect desk.app.experiment.now() == 1800
+  desk
+}
+
+// Watches until bus A pulls away from the first stop, and returns when it did.
+fn Desk.departure(edit self) -> Int {
+  while @app.experiment.yours.buses[0].stop == 0 { @watch(1) }
+  @app.experiment.now() - 1
+}
+
+test "on a quiet route, a longer step makes a longer hold" {
+  (notches, held, loss) = each((0, 31, 31), (2, 40, 60), (6, 60, 120))
+  var desk = quiet_desk(notches)
+  gaps = desk.app.experiment.yours.gaps_around(0)
+  expect (gaps.ahead, gaps.behind) == (269, 331)
+  expect desk.departure() == 1800 + held
+  desk.finish_day()
+  expect losses(desk.people()) == [loss, loss]
+}
+
+test "ten seconds into a step, she can clear the holding point or shorten the step" {
+  var desk = quiet_desk(6)
+  desk.watch(10)
+  (keys, leaves) = each((copy "h", 1810), (move_step(-1), 1850), (copy "hh", 1860))
+  desk.press(" {keys} ")
+  expect desk.departure() == leaves
+}
+
 test "everyone whom the comparison calls worse off is listed, with what happened to them" {
   var desk = Desk.new()
   desk.press("3")
@@ -368,6 +414,34 @@ test "w adjusts the thresholds, which stay in range" {
   expect desk.app.dialog is none and desk.app.selected_stop == 0
 }
 
+test "w's last line has the step, which goes from 0:01 to 0:10, and by tens to 5:00" {
+  var desk = Desk.new()
+  desk.press("w{down.repeat(3)}")
+  lines = desk.screen().lines().map(line => "{line}")
+  turn = lines.find_where(line => line.contains("Turn early when")) else panic("it has no turn")
+  expect lines[turn + 1].contains("Hold in steps of 0:01")
+  for (key, shown) in [(left, "0:01"), (right, "0:10"), (left, "0:01")] {
+    desk.press(key)
+    expect desk.screen().contains("Hold in steps of {shown}")
+  }
+
+  for seconds in 10..=300 by 10 {
+    desk.press(right)
+    expect desk.app.policy() == Policy { ..Policy.unchanged(sample()), hold_step: seconds }
+  }
+
+  desk.press(right)
+  expect desk.screen().contains("Hold in steps of 5:00") and desk.screen().contains("esc close")
+}
+
+test "with steps of 5:00 and no points, nobody's trip changes" {
+  var desk = Desk.new()
+  desk.press("{move_step(30)}2")
+  desk.finish_day()
+  expect desk.screen().contains("Nobody's trip has changed")
+  expect desk.app.experiment.yours == desk.app.experiment.baseline
+}
+
 test "a threshold can be lowered, and the policy lasts into the next day" {
   var desk = Desk.new()
   desk.press("hw{left.repeat(20)}{down}{left}wrn")
@@ -380,7 +454,7 @@ test "she's told if the results come partly from an earlier policy" {
   desk.press("h")
   desk.watch(10)
   expect not desk.screen().contains("changed at")
-  desk.press(each("s", "T", "w{left}w"))
+  desk.press(each("s", "T", "w{left}w", move_step(1)))
   expect desk.screen().contains("changed at 0h01")
   desk.press("r")
   expect not desk.screen().contains("changed at")
@@ -401,6 +475,7 @@ test "the help fits the screen" {
   desk.press("?")
   expect desk.screen().contains("A late bus") and desk.screen().contains("people waiting")
   expect desk.screen().contains("v changes view") and desk.screen().contains("esc close")
+  expect desk.screen().contains("Set a hold's steps too: the gaps are only looked at between them")
 }
 
 test "she can enter a route of her own, and both copies run it" {
