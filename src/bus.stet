@@ -61,6 +61,14 @@ pub fn Bus.is_mid_step(self, now: Size) -> Bool {
 
 // Has a step that's under way follow the policy as it now stands. One that's over stays over.
 pub fn Bus.retime_step(edit self, policy: Policy, now: Size) {
+  // Only the step's end changes.
+  claim self == Bus { ..old self, activity: @activity }
+  claim if (old @activity) is :holding(earlier) {
+    @activity is :holding(later) and later == Hold { ..earlier, step_ends: later.step_ends }
+  } else {
+    @activity == old @activity
+  }
+
   if @activity is :holding(hold) and now < hold.step_ends {
     step_ends = if policy.marks[@stop].holds {
       policy.end_of_step(hold.step_began, hold.since)

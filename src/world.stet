@@ -37,6 +37,7 @@ pub type World {
   claim @platforms.size == @route.stops.size
   // Each bus is standing at a stop that it has reached, or is on its way to one.
   claim every bus in @buses { is_on_route(bus, @route, @now) }
+  claim every bus in @buses { has_begun_its_step(bus, @now) }
   // No bus carries more people than the route says that it has room for.
   claim every bus in @buses {
     bus.cabin.riders.size <= bus.cabin.capacity and bus.cabin.capacity == @route.service.capacity
@@ -188,6 +189,10 @@ pub fn World.step(edit self, newcomers: [Rider], policy: Policy) {
         == (old self).rode(person) + (if trip.place is :on_bus(_) { 1 } else { 0 })
   }
 
+  // A step goes on until it has lasted the policy's length, the hold is at its limit or the point
+  // is cleared. So no change in the gaps ends one early.
+  claim every number, bus in @buses { follows_step((old @buses)[number], bus, old @now, policy) }
+
   for rider in newcomers {
     @platforms[rider.origin].queue.push_back(@trips.size)
     @trips.push(Trip.new(rider))
@@ -196,10 +201,20 @@ pub fn World.step(edit self, newcomers: [Rider], policy: Policy) {
   for number in 0..@buses.size {
     invariant @has_times_of(old self)
     invariant every done in 0..number { @buses[done].busy_until > @now }
+    invariant every other, bus in @buses {
+      was = (old @buses)[other]
+      if other < number { follows_step(was, bus, @now, policy) } else { bus == was }
+    }
 
     // A change of policy can end a step even while the bus is busy boarding.
     @buses[number].retime_step(policy, @now)
-    while @buses[number].busy_until <= @now { @act(number, policy) }
+    spec retimed = @buses
+    while @buses[number].busy_until <= @now {
+      invariant @buses == retimed.with_item_at(number, @buses[number])
+      invariant follows_step((old @buses)[number], @buses[number], @now, policy)
+
+      @act(number, policy)
+    }
   }
 
   @now += 1
@@ -209,6 +224,7 @@ pub fn World.step(edit self, newcomers: [Rider], policy: Policy) {
 fn World.act(edit self, number: Size, policy: Policy) {
   spec before = old @buses[number]
   proved require number < @buses.size and @buses[number].busy_until <= @now
+  proved require is_step_timed_by(@buses[number], @now, policy)
 
   // No bus jumps. Only time moves one, except that one which begins crossing the street then counts
   // as being on the other side.
@@ -334,6 +350,23 @@ fn World.act(edit self, number: Size, policy: Policy) {
       @buses[number].activity is :holding(_) and @buses[number].busy_until == @now + 1
     } else {
       @buses[number].activity is :driving
+    }
+  }
+
+  // With steps of a second, that's the gaps' decision every time.
+  claim if (old self).is_ready(before) and policy.hold_step == 1 {
+    (@buses[number].activity is :holding(_))
+      == (old self).may_hold(number, hold_start(before, @now), policy)
+  }
+
+  // A step begins just when a bus that's ready, and isn't in one, is held. Otherwise it's left
+  // alone.
+  claim is_step_timed_by(@buses[number], @now, policy)
+  claim if @buses[number].activity is :holding(hold) {
+    if (old self).is_ready(before) and not has_step_left(before, @now) {
+      hold.step_began == @now and hold.step_ends > @now
+    } else {
+      @buses[number].activity == before.activity
     }
   }
 

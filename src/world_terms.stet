@@ -250,6 +250,49 @@ spec fn has_step_left(bus: Bus, now: Int) -> Bool {
   bus.activity is :holding(hold) and hold.step_ends > now
 }
 
+// A held bus has begun its latest step, and waits for at least the first second of it.
+spec fn has_begun_its_step(bus: Bus, now: Int) -> Bool {
+  if bus.activity is :holding(hold) {
+    hold.step_began <= now and hold.step_began < bus.busy_until
+  } else {
+    true
+  }
+}
+
+// Whether any step that a bus is in is at a holding point, and will end when it has lasted the
+// policy's length, or at the limit if that's sooner.
+spec fn is_step_timed_by(bus: Bus, now: Int, policy: Policy) -> Bool {
+  :holding(hold) = bus.activity else return true
+  hold.step_ends <= now
+    or (is_holding_point(bus.stop, policy)
+      and hold.step_ends == min(hold.step_began + policy.hold_step, hold.since + policy.max_hold))
+}
+
+spec fn is_holding_point(stop: Size, policy: Policy) -> Bool {
+  policy.marks.get(stop) is some(marks) and marks.holds
+}
+
+// Whether a bus's step is what it should be in this second, given how the bus was before it.
+// Nothing here looks at another bus.
+spec fn follows_step(was: Bus, bus: Bus, now: Int, policy: Policy) -> Bool {
+  if not is_step_timed_by(bus, now, policy) { return false }
+  if was.activity is :holding(earlier)
+      and earlier.step_ends > now
+      and is_holding_point(was.stop, policy)
+      and now - earlier.step_began < policy.hold_step
+      and now - earlier.since < policy.max_hold {
+    return bus.stop == was.stop
+      and bus.activity is :holding(hold)
+      and hold.since == earlier.since
+      and hold.step_began == earlier.step_began
+      and hold.step_ends > now
+  }
+
+  // Any earlier step is over, so the bus can only be in a new one.
+  :holding(hold) = bus.activity else return true
+  hold.step_ends <= now or hold.step_began == now
+}
+
 // How far one bus is behind another. Of two in one place, the one in front is a lap behind the
 // other.
 spec fn World.gap_between(self, follower: Int, leader: Int) -> Int {
