@@ -199,6 +199,7 @@ pub fn World.step(edit self, newcomers: [Rider], policy: Policy) {
   }
 
   for number in 0..@buses.size {
+    // Nobody's time grows until the clock moves.
     invariant @has_times_of(old self)
     invariant every done in 0..number { @buses[done].busy_until > @now }
     invariant every other, bus in @buses {
