@@ -35,9 +35,11 @@ For a first try, press `H` to hold at every stop, `r` to start the day again and
 | `s` | Let a crowded bus drop off here without picking up |
 | `t` | Put everyone off here and cross the street, if another bus is close behind and none is close over there |
 | `H` `S` `T` | The same at every stop. Press any of these six again to clear it |
-| `w` | Set how long a hold, how crowded and how close behind |
+| `w` | Set how long a hold, how crowded and how close behind, and the length of a hold's steps |
 | `r` `n` | Replay the day with the same people, or start the next with new ones |
 | Space `+` `-` `?` `q` | Pause, faster, slower, help, quit |
+
+A bus is held in steps, of 0:01 at first. On the last line of `w` you can make them 0:10 to 5:00, to see how much of your gain survives when drivers can't work to the second. A bus waits out its step whatever happens to the gaps, and people board meanwhile. Then it finishes boarding, its gaps are looked at again, and it leaves or begins another. "Hold for at most" still applies, and cuts the last step short, so raise it from 1:30 to try long steps. Clearing the holding point ends a step at once, and a new length applies to a step that's under way.
 
 The turning gap is only checked when a bus decides to turn. Other buses keep moving while it puts people off and crosses, and a turn that has begun is always finished, so it can rejoin closer to one of them than the turning gap. On day 3 of the sample route, with a turn at Library and a gap of 1:00, D begins crossing at 1h05 with a bus 45 seconds behind it on the other side.
 
@@ -91,7 +93,9 @@ The policy keys still change the current policy, which starts its figures again.
 
 **Buses**
 - They start evenly spaced, and go from stop to stop in the route's driving times. None jumps, except that one which begins crossing the street then counts as the turning time short of the facing stop.
-- A bus that's ready to leave is held exactly when it's at a holding point, the nearest bus ahead is closer than the nearest behind, and its hold is under the limit. A hold is timed from when the bus was first ready. Past the limit, it stays only while people are boarding.
+- A bus that's ready to leave, and isn't in a step of a hold, begins one exactly when it's at a holding point, the nearest bus ahead is closer than the nearest behind, and its hold is under the limit. A hold is timed from when the bus was first ready. Past the limit, it stays only while people are boarding.
+- A bus stays for the whole of its step, whatever the other buses do. The step is over exactly when it has lasted the policy's length as that now stands, counting boarding, or the hold reaches its limit, or the holding point is cleared. One that's over never resumes.
+- With steps of 0:01, a bus is held or let go by its gaps and the limit in every second that it's ready.
 - A holding point splits a bunch: a bus that's ready in the second that the others there have pulled away is held, unless it has reached the limit.
 - After its drop-offs, a bus starts a turn exactly when it's at a turning point, the last bus there didn't skip or turn, another could reach its stop within the turning gap, counting crossing and driving, and none is within that gap across the street. One that's ahead of it at the same stop doesn't count as reaching it. Any bus that's putting people off counts as if it began crossing at that moment.
 - No change of policy or of the gaps calls off a turn that has begun. A bus picks up where it rejoins, and doesn't decide again there.
@@ -116,6 +120,7 @@ The proofs are about steps that finish. They don't show that a day ends, or that
 ## What's only tested
 - Everyone does get to their stop in the end, under any policy.
 - The policy that you set with the keys is the one that your copy runs, and changing only its thresholds leaves the copies identical.
+- The values that `w` offers, and that steps of 0:01 give the same figures for whole days as before there were steps.
 - The screens. The proofs stop at the totals and the lists, so handing the comparison the two copies the right way round, the averages, and every row, sentence and drawing are only tested. So are the overall waiting and riding times.
 - The study's screen and keys: which days and which policy each view adds up, the order of the days, how many were helped and hurt, which names are refused, and when Enter asks.
 - That an edit tells the study what it changed, and that a run of undos brings back the right points each time.
