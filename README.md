@@ -83,18 +83,18 @@ The policy keys still change the current policy, which starts its figures again.
 **The two copies**
 - They always show the same time, and have had the same passengers at the same times.
 - No policy touches the second copy, or who turns up. Both follow from the route, the day's number and the time. A policy can only make the day end later.
-- While the policy is just as it started, the copies are identical.
+- If you leave the policy untouched from the start of the day, the copies are identical.
 
 **People**
 - Everyone who has turned up is in exactly one queue, on exactly one bus, or has arrived. They only move between a bus and the stop where it stands, and only arrive at their own stop. The day isn't over until all have.
 - Each second in a queue counts as waiting and each second on a bus as riding, even for someone left behind or put off.
-- Someone is marked as left behind exactly when a bus pulls away from where they wait, and no other that might pick them up has got there. No later bus takes the mark away.
+- Someone is marked as left behind exactly when a bus pulls away from where they wait, and no other bus is there, apart from one that's putting people off to turn. No later bus takes the mark away.
 - A bus takes people from the front of the queue, and each takes the route's time to get on or off. No bus has more people on it than the route's capacity.
 
 **Buses**
 - They start evenly spaced, and go from stop to stop in the route's driving times. None jumps, except that one which begins crossing the street then counts as the turning time short of the facing stop.
-- A bus that's ready to leave, and isn't in a step of a hold, begins one exactly when it's at a holding point, the nearest bus ahead is closer than the nearest behind, and its hold is under the limit. A hold is timed from when the bus was first ready. Past the limit, it stays only while people are boarding.
-- A bus stays for the whole of its step, whatever the other buses do. The step is over exactly when it has lasted the policy's length as that now stands, counting boarding, or the hold reaches its limit, or the holding point is cleared. One that's over never resumes.
+- A bus is ready to leave when it's full or nobody is waiting. If it isn't in a step of a hold, it then begins one exactly when it's at a holding point, the nearest bus ahead is closer than the nearest behind, and its hold is under the limit. A hold is timed from when the bus was first ready. Past the limit, it stays only while people are boarding.
+- Only three things end a step: it has lasted the length that's now set, counting boarding, or the hold reaches its limit, or you clear the holding point. Until then the bus stays, whatever the other buses do. A step that's over never resumes.
 - With steps of 0:01, a bus is held or let go by its gaps and the limit in every second that it's ready.
 - A holding point splits a bunch: a bus that's ready in the second that the others there have pulled away is held, unless it has reached the limit.
 - After its drop-offs, a bus starts a turn exactly when it's at a turning point, the last bus there didn't skip or turn, another could reach its stop within the turning gap, counting crossing and driving, and none is within that gap across the street. One that's ahead of it at the same stop doesn't count as reaching it. Any bus that's putting people off counts as if it began crossing at that moment.
@@ -110,21 +110,23 @@ The policy keys still change the current policy, which starts its figures again.
 
 **The study**
 - Each finished day's figures are the comparison that you'd get by playing that day from its start until everyone has arrived, under that row's policy and on the live day's route, as they now stand.
-- Each total, overall and at a stop, is the sum of the days that it's given, and the list of days has each of them once.
+- Adding days up, overall or at a stop, gives their exact sums. Sorting them loses or repeats none.
 - The study's work, setting its days, keeping and dropping never change the live day, the current policy or the route.
 - Keeping adds a copy of the current policy, and dropping removes just its row. Those, the study's work and changing the current policy leave every other kept policy as it was.
-- Editing a field changes no policy. When stops are added, removed or cleared, every policy keeps its thresholds, and no point moves to another stop or is lost from one that remains, except a turn at an end of the line. An undo gives a policy the points that it last set aside, or if it has none, treats it in that same way.
+- Editing a field changes no policy, and no edit to the route changes a policy's thresholds.
+- When you add or remove a stop, the others keep their points, except for a turn that's left at an end of the line. Clearing the route clears every policy's points.
+- Undoing one of those three edits replaces a policy's points with the ones that it last set aside, so any that you've set since are lost. A policy that was kept after the edit keeps its points at the stops that remain, again except for a turn at an end.
 
-The proofs are about steps that finish. They don't show that a day ends, or that the program can't crash.
+The proofs don't show that a day ends, or that the program can't crash.
 
 ## What's only tested
 - Everyone does get to their stop in the end, under any policy.
 - The policy that you set with the keys is the one that your copy runs, and changing only its thresholds leaves the copies identical.
 - The values that `w` offers, and that steps of 0:01 give the same figures for whole days as before there were steps.
 - The screens. The proofs stop at the totals and the lists, so handing the comparison the two copies the right way round, the averages, and every row, sentence and drawing are only tested. So are the overall waiting and riding times.
-- The study's screen and keys: which days and which policy each view adds up, the order of the days, how many were helped and hurt, which names are refused, and when Enter asks.
-- That an edit tells the study what it changed, and that a run of undos brings back the right points each time.
-- That the study answers keys as it works, and holds only one day's people at a time.
+- The study's screen and keys: which days and which policy each view adds up, which row `x` and Enter act on, the order of the days, how many were helped and hurt, which names are refused, and when Enter asks.
+- That an edit tells the study what it changed, which stops count as an end of the line, and that a run of undos brings back the right points each time.
+- That the live day's clock stands still on the study's screen, and that the study answers keys as it works and holds only one day's people at a time.
 - Who counts as put off, how long each person was held, and that people join the back of the right queue.
 - How many people turn up, and editing and saving a route. That includes that asking to clear it changes nothing until you answer `y`.
 
