@@ -25,3 +25,4 @@ README.md or NOTES.md names each of these, so they aren't bugs, but each could h
 1. **The limit silently shortens a step** (the open question in NOTES.md). With `H` and the usual limit of 1:30, steps of 1:30, 2:00 and 5:00 all give a trip change of +0:01 over 20 days, while Policies says "Hold in steps of 5:00". With a limit of 7:00, steps of 5:00 give +75:46. She could conclude that five-minute steps do no harm, and nothing on the screen says that they were cut short.
 2. **Undo drops points without asking, and there's no redo.** Clear the route, press `6` and `H`, keep that policy, and press `4` and `u`: the kept policy holds nowhere, and no message says so. Likewise, remove a stop, press `H` on another screen and undo: the current policy's new holds are gone. Enter in the study asks before a loss of that kind.
 3. **People who are put off can still wait a long time,** since the bus that's close behind may be full or turn. With `T` on day 1 of the sample, someone who came to Ropewalk at 0h46 is put off and left behind, and waits 17:40 longer than if left alone. The comparison does show it.
+4. **A turned bus can rejoin inside the turning gap.** README.md's case still holds, by its test: on day 3, with a turn at Library and a gap of 1:00, D begins crossing with a bus 45 seconds behind it. The figures count what follows, so this is the least of the four.
