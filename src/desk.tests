@@ -1,4 +1,5 @@
 import extra/term_ui as ui
+import extra/tui { Frame }
 import ./app { App, ticks_per_second }
 import ./route { sample }
 import ./view
@@ -12,9 +13,11 @@ pub fn Desk.new() -> Desk {
   desk
 }
 
-pub fn Desk.screen(edit self) -> Text {
-  @session.render((edit provider) => with ui.View = edit provider { view.show(edit @app) }).text()
+pub fn Desk.frame(edit self) -> Frame {
+  @session.render((edit provider) => with ui.View = edit provider { view.show(edit @app) })
 }
+
+pub fn Desk.screen(edit self) -> Text { @frame().text() }
 
 pub fn Desk.press(edit self, keys: Str) {
   @session.send_keys(keys)

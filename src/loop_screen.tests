@@ -1,6 +1,6 @@
 import ./desk { Desk, left, right }
 import ./helpers { hexagon }
-import ./route { Route, Service, Stop, new_stop }
+import ./route { PerHour, Route, Service, Stop, new_stop }
 
 // Bus A loses a minute at stop 0, and bus B is held at stop 4 from time 100.
 fn world_with_a_hold(policy: Policy) -> World {
@@ -117,5 +117,126 @@ test "a bus that's crossing the street and the queue at the end of the line can 
     queue = desk.app.experiment.yours.platforms[0].queue.size
     expect desk.screen().lines()[6].contains("⣿{queue} ") and desk.screen().contains("A  0↕")
     desk.watch(1)
+  }
+}
+
+// A number that can be read on a loop, and the stops that it could be taken to belong to.
+data Reading { count: Int, stops: List<Size> }
+
+// Blanks all but the queues, which are the only yellow text that isn't a bus.
+fn queues_in(line: [Run]) -> List<Char> {
+  line.flat_map(run => run.text.char_list().map(char => {
+    if run.style.color is :yellow and not run.style.reverse { char } else { ' ' }
+  }))
+}
+
+// Reads one loop's queues as the planner would, and checks them against the people who are there.
+fn check_queues(lines: [List<Run>], columns: Size, world: World, selected: Size) -> List<Reading> {
+  (top, bottom) = (2, lines.size - 3)
+  road = Track.new(
+    Cell { column: 2, row: top },
+    Cell { column: columns - 3, row: bottom },
+    world.platforms.size,
+  )
+
+  var readings = List<Reading>()
+  for row, line in lines {
+    road_row = row.clamp(top, bottom)
+    stops = List.filled_by(world.platforms.size, stop => stop).filter(stop => {
+      road.stop_cell(stop).row == road_row and row != top and row != bottom
+    })
+
+    var start = 0
+    for word in queues_in(line).split_where(char => char == ' ') {
+      (first, last) = (start, start + word.size - 1)
+      start += word.size + 1
+      if word.is_empty() { continue }
+
+      // Any dots come first, so two counts with no blank between them can't pass for one.
+      first_digit = word.find_where(char => char.is_digit()) else panic("dots have no count")
+      count =
+        word[first_digit..].map(char => "{char}").join("").to_int() else panic("two counts touch")
+
+      // Along the road, a number belongs to the stop that's nearest to its digits.
+      from = if row == road_row { first } else { first + first_digit }
+      distances = stops.map(stop => {
+        column = road.stop_cell(stop).column
+        max(max(from - column, column - last), 0)
+      })
+
+      var owners = List<Size>()
+      for at, stop in stops {
+        if distances[at] == distances.min() and world.platforms[stop].queue.size == count {
+          owners.push(stop)
+        }
+      }
+
+      expect not owners.is_empty()
+      readings.push(Reading { count, stops: owners })
+    }
+  }
+
+  // A count is only left out if another's digits, and not its dots, are in the way.
+  shown = readings.flat_map(reading => reading.stops)
+  for stop, platform in world.platforms {
+    if platform.queue.size == 0 or shown.has(stop) { continue }
+    expect stop != selected and shown.any(other => {
+      (here, there) = (road.stop_cell(stop), road.stop_cell(other))
+      digits = "{platform.queue.size}{world.platforms[other].queue.size}"
+      here.row == there.row and 2 * (here.column - there.column).abs() <= digits.size + 1
+    })
+  }
+
+  readings
+}
+
+fn Desk.check_both_loops(edit self) {
+  frame = @frame()
+  lines = frame.runs()
+  height = (frame.rows - 4) / 2
+  (experiment, selected) = (@app.experiment, @app.selected_stop)
+  top = check_queues(lines[2..1 + height], frame.columns, experiment.yours, selected)
+  bottom =
+    check_queues(lines[2 + height..1 + 2 * height], frame.columns, experiment.baseline, selected)
+  if experiment.yours == experiment.baseline { expect top == bottom }
+}
+
+type Demands = List<PerHour> where 1 <= it.size <= 8
+type Minutes = Int where 1 <= it <= 30
+
+test "on any loop, each number is its stop's queue, and only a crowd of numbers hides one" (
+  demands: Demands,
+  minutes: Minutes,
+  more_stops: u8,
+  more_columns: u8,
+  selected: u8,
+) {
+  set_time_limit(120s)
+  stops = 2 + Int(more_stops)
+  var desk = Desk.new()
+  desk.app = App.new(Route {
+    stops: List.filled_by(stops, stop => Stop {
+      ..new_stop("Halt"),
+      riders_per_hour: demands[stop % demands.size],
+    }),
+  })
+
+  desk.press("++")
+  for _ in 0..selected { desk.app.select_next() }
+  for _ in 0..minutes { desk.app.tick() }
+  for (keys, columns, rows) in [("", 80, 24), ("HT", 40 + Int(more_columns), 22 + minutes)] {
+    desk.session.resize((columns, rows))
+    desk.press(keys)
+    desk.check_both_loops()
+  }
+}
+
+test "wherever a bus crosses the street, it hides no queue and no queue hides it" {
+  var desk = crossing_by_a_crowd(each(10, 12, 16, 24, 40, 100))
+  desk.session.resize((80, each(22, 24)))
+  while desk.is_bus_crossing() {
+    desk.check_both_loops()
+    expect desk.screen().contains("A  0↕")
+    desk.watch(3)
   }
 }
