@@ -20,6 +20,7 @@
 14. A kept policy changes only when the stops do, and its points never move to another stop.
 15. With steps of 0:01, every trip is exactly as it is when the gaps are looked at in every second that a bus is ready.
 16. A change in the gaps never ends a step early.
+17. Every number drawn at a stop is the number of people waiting there in that copy.
 
 ## Other rules
 The owner has settled these:
@@ -43,6 +44,7 @@ The owner has settled these:
 - A study's averages are over people, not days, and each change is between two rounded averages. A day is helped if its people's total trip time is less than when left alone, and hurt if it's more. Days are listed by the trip change that's shown, worst first, and ties go to the earlier day.
 - A kept policy's name has 1 to 12 characters, and isn't in the list already, where "Current" is too.
 - Enter in the study asks first, as clearing does, if it would lose a current policy that has points and matches no kept one.
+- Every count on a loop is whole, with a blank between it and any other. While the copies are identical, both loops show the same counts.
 
 And the rest:
 - People turn up at random at a steady rate, and a given day on a given route always brings the same ones. Driving times never vary.
@@ -68,4 +70,5 @@ And the rest:
 - `h`, `s`, `t`, their capitals and `w` select Current in the study, on whichever screen they're pressed. Keeping a policy leaves the selection where it is. The row that's selected in Stops is the selected stop.
 - In Days, the top row is selected until I move. After that the selection stays with its day as others finish.
 - Enter in the study leaves the speed and the pause as they are, as `r` does. At its question, Esc, Enter, `n` and `q` say no.
+- Of two stops' counts that don't both fit, the selected stop's is drawn, or else the longer queue's. A bus that's crossing the street is drawn a row lower if it would touch the queue at an end of the line.
 - In the table by stop, counts are in thousands from 100,000 (`764k`), and in millions from 10,000,000 (`12M`).

@@ -45,26 +45,33 @@ fn summary(group: Str, tally: Tally) -> List<Run> {
 }
 
 fn both_copies(app: App) {
-  // The loops are the same size, so that buses in the same place are drawn in the same place.
+  // The loops are the same size, so that buses in the same place are drawn in the same place. Both
+  // know the selected stop, so that the same queues leave room for the same counts.
+  selected = app.selected_stop
   ui.with_size((_, rows) => {
     ui.column(height: :fixed(rows / 2), () => {
-      one_copy(look.yours_title, app.experiment.yours, app.policy(), app.selected_stop)
+      one_copy(look.yours_title, app.experiment.yours, app.policy(), selected, is_yours: true)
     })
 
     ui.column(height: :fixed(rows / 2), () => {
-      one_copy(look.baseline_title, app.experiment.baseline, Policy.unchanged(app.route()), none)
+      one_copy(
+        look.baseline_title,
+        app.experiment.baseline,
+        Policy.unchanged(app.route()),
+        selected,
+      )
     })
   })
 }
 
-fn one_copy(title: Str, world: World, policy: Policy, selected: Size?) {
+fn one_copy(title: Str, world: World, policy: Policy, selected: Size, is_yours: Bool = false) {
   ui.row(gap: 2, () => {
     ui.label(title, style: look.strong)
     ui.label("{world.waiting_count()} waiting", style: look.muted)
     ui.styled_text([news(world)], wraps: false, align: :right, width: :fill)
   })
 
-  ui.canvas((edit frame) => draw(edit frame, world, policy, selected))
+  ui.canvas((edit frame) => draw(edit frame, world, policy, selected, is_yours))
 }
 
 // Says what the policy is doing to a bus, or else how badly the buses have bunched.
@@ -91,7 +98,7 @@ fn news(world: World) -> Run {
   Run { text: if bunch > 1 { "{bunch} buses at once" } else { "" }, style: look.alarm }
 }
 
-fn draw(edit frame: Frame, world: World, policy: Policy, selected: Size?) {
+fn draw(edit frame: Frame, world: World, policy: Policy, selected: Size, is_yours: Bool) {
   if frame.columns < 20 or frame.rows < 8 {
     return frame.put(0, 0, "The window is too small for the loop.", look.muted)
   }
@@ -117,12 +124,15 @@ fn draw(edit frame: Frame, world: World, policy: Policy, selected: Size?) {
     initials = look.initials(marks)
     frame.put(cell.column, cell.row, "●", look.plain)
     frame.put_row(cell.column - initials.size / 2, cell.row, initials)
-    draw_sign(edit frame, track, world, stop, false)
+    draw_name(edit frame, track, world, stop, false)
   }
 
   // This goes last, so that it can be read however closely the stops are packed.
-  if selected is some(stop) { draw_sign(edit frame, track, world, stop, true) }
-  draw_buses(edit frame, track, world)
+  if is_yours { draw_name(edit frame, track, world, selected, true) }
+
+  queues = queue_signs(track, world, selected, frame.columns)
+  for sign in queues { sign.draw(edit frame, Style { color: :yellow }) }
+  draw_buses(edit frame, track, world, queues)
 }
 
 fn draw_crossing(edit frame: Frame, track: Track, column: Int) {
@@ -131,64 +141,93 @@ fn draw_crossing(edit frame: Frame, track: Track, column: Int) {
   }
 }
 
-// Draws a stop's name and its crowd.
-fn draw_sign(edit frame: Frame, track: Track, world: World, stop: Size, is_selected: Bool) {
+// One line of text beside a stop, and the cell where it starts.
+data Sign { stop: Size, text: Text, start: Cell }
+
+// `line` counts away from the road, and `columns` is the width that it has to stay inside.
+fn Sign.new(track: Track, stop: Size, line: Size, take text: Text, columns: Size) -> Sign {
   cell = track.stop_cell(stop)
-  is_end = track.top_left.row < cell.row < track.bottom_right.row
-  width = (track.stop_spacing() - 1).clamp(
-    if is_selected or is_end { roomy_sign } else { 1 },
-    widest_sign,
-  )
-  name = Run {
-    text: if width < shortest_name {
-      ""
-    } else {
-      tui.truncate(world.route.stops[stop].name, width)
-    },
-    style: Style { reverse: is_selected, bold: is_selected },
+  size = tui.display_width(text)
+  (column, row) = if cell.row == track.top_left.row {
+    (cell.column - size / 2, cell.row - 1 - line)
+  } else if cell.row == track.bottom_right.row {
+    (cell.column - size / 2, cell.row + 1 + line)
+  } else if stop == 0 {
+    (cell.column + 4, cell.row - line)
+  } else {
+    (cell.column - 3 - size, cell.row - line)
   }
 
-  people = Run {
-    text: crowd(world.platforms[stop].queue.size, width),
-    style: Style { color: :yellow },
+  Sign { stop, text, start: Cell { column: max(min(column, columns - size), 0), row } }
+}
+
+fn Sign.width(self) -> Size { tui.display_width(@text) }
+
+// Whether there would be no blank between it and this many cells from `start` on.
+fn Sign.touches(self, start: Cell, width: Size) -> Bool {
+  start.row == @start.row
+    and start.column <= @start.column + @width()
+    and @start.column <= start.column + width
+}
+
+fn Sign.draw(self, edit frame: Frame, style: Style) {
+  frame.put(@start.column, @start.row, @text, style)
+}
+
+// A stop's share of the road's length, unless it's at an end or is to have more.
+fn sign_width(track: Track, stop: Size, is_roomy: Bool = false) -> Size {
+  is_end = track.top_left.row < track.stop_cell(stop).row < track.bottom_right.row
+  (track.stop_spacing() - 1).clamp(if is_roomy or is_end { roomy_sign } else { 1 }, widest_sign)
+}
+
+fn draw_name(edit frame: Frame, track: Track, world: World, stop: Size, is_selected: Bool) {
+  width = sign_width(track, stop, is_roomy: is_selected)
+  if width < shortest_name { return }
+  name = Sign.new(track, stop, 1, tui.truncate(world.route.stops[stop].name, width), frame.columns)
+  name.draw(edit frame, Style { reverse: is_selected, bold: is_selected })
+}
+
+// The queues that there's room to show, with a blank between any two.
+fn queue_signs(track: Track, world: World, selected: Size, columns: Size) -> List<Sign> {
+  counts = world.platforms.map(platform => platform.queue.size)
+  stops = List.filled_by(counts.size, stop => stop).filter(stop => counts[stop] > 0)
+
+  // The bare counts take their places first: the selected stop's, and then the longest queues'.
+  var signs = List<Sign>()
+  for stop in stops.sorted_by(stop => (stop != selected, -counts[stop])) {
+    bare = Sign.new(track, stop, 0, "{counts[stop]}", columns)
+    if not signs.any(other => other.touches(bare.start, bare.width())) { signs.push(bare) }
   }
 
-  for line, run in [people, name] {
-    size = tui.display_width(run.text)
-    (column, row) = if cell.row == track.top_left.row {
-      (cell.column - size / 2, cell.row - 1 - line)
-    } else if cell.row == track.bottom_right.row {
-      (cell.column - size / 2, cell.row + 1 + line)
-    } else if stop == 0 {
-      (cell.column + 4, cell.row - line)
-    } else {
-      (cell.column - 3 - size, cell.row - line)
+  // Dots get what's left, within their stop's share, or they'd push its digits over to the next.
+  for at in 0..signs.size {
+    stop = signs[at].stop
+    for width in reverse signs[at].width()..sign_width(track, stop) + 1 {
+      dotted = Sign.new(track, stop, 0, crowd(counts[stop], width), columns)
+      if signs.all(other => other.stop == stop or not other.touches(dotted.start, dotted.width())) {
+        signs[at] = dotted
+        break
+      }
     }
-
-    frame.put(max(min(column, frame.columns - size), 0), row, run.text, run.style)
   }
+
+  signs
 }
 
 // A count, after as many of its dots as there's room for.
 fn crowd(count: Size, width: Size) -> Text {
-  if count == 0 { return "" }
   digits = "{count}"
-  if digits.size > width { return dots[8] }
-  shown = min(count, 8 * (width - digits.size))
+  shown = min(count, 8 * max(width - digits.size, 0))
   "{dots[8].repeat(shown / 8)}{dots[shown % 8]}{digits}"
 }
 
 // Buses that would cover each other are drawn nose to tail, with the leader in its true place.
-fn draw_buses(edit frame: Frame, track: Track, world: World) {
+fn draw_buses(edit frame: Frame, track: Track, world: World, queues: [Sign]) {
   var taken = List<Cell>()
   for number in gaps.leaders_first(world.spots(), world.length) {
     bus = world.buses[number]
     cell = if bus.activity is :turning {
-      track.crossing_to(
-        bus.stop,
-        bus.seconds_from_stop(world.now),
-        world.route.service.seconds_to_turn,
-      )
+      crossing_cell(track, world, bus, queues)
     } else {
       free_cell(track, true_place(track, world, bus), taken)
     }
@@ -201,6 +240,21 @@ fn draw_buses(edit frame: Frame, track: Track, world: World) {
       color: bus_color(bus),
       reverse: true,
     })
+  }
+}
+
+// A bus that would touch the queue at an end of the line is drawn just below it.
+fn crossing_cell(track: Track, world: World, bus: Bus, queues: [Sign]) -> Cell {
+  cell = track.crossing_to(
+    bus.stop,
+    bus.seconds_from_stop(world.now),
+    world.route.service.seconds_to_turn,
+  )
+  start = Cell { ..cell, column: cell.column - bus_width / 2 }
+  if queues.any(sign => sign.touches(start, bus_width)) {
+    Cell { ..cell, row: cell.row + 1 }
+  } else {
+    cell
   }
 }
 
@@ -240,4 +294,4 @@ fn bus_color(bus: Bus) -> tui.Color {
   if 3 * bus.cabin.riders.size >= 2 * bus.cabin.capacity { :yellow } else { :green }
 }
 
-expect crowd(19, 9) == "⣿⣿⡆19" and crowd(500, 5) == "⣿⣿500" and crowd(12, 1) == "⣿"
+expect crowd(19, 9) == "⣿⣿⡆19" and crowd(500, 5) == "⣿⣿500" and crowd(12, 1) == "12"

@@ -15,7 +15,7 @@ test "a loop shows its buses and their loads, the queues, and the gaps of a bus 
   policy.toggle(:hold, 4)
   world = world_with_a_hold(policy)
   frame = session.render((edit provider) => with ui.View = edit provider {
-    one_copy("Yours", world, policy, none)
+    one_copy("Yours", world, policy, 0)
   })
 
   // A is 50 seconds around the loop of 600, and B is 400.
