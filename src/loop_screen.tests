@@ -240,3 +240,19 @@ test "wherever a bus crosses the street, it hides no queue and no queue hides it
     desk.watch(3)
   }
 }
+
+// What's left of the buses on the screen, without each letter that's followed by its true load.
+fn Desk.scraps_of_buses(edit self) -> Text {
+  var scraps = ui.highlighted_text(@frame()).replace("1 Loops", "")
+  for number, bus in @app.experiment.baseline.buses {
+    scraps = scraps.replace(bus_letter(number) + "{bus.cabin.riders.size}".pad_start(3), "")
+  }
+
+  scraps
+}
+
+test "on a full road, a bus that's partly covered doesn't show part of its load" {
+  var desk = long_loop(160, 30)
+  expect desk.screen().contains("H 70▸")
+  expect not desk.scraps_of_buses().bytes.any(byte => byte.is_digit())
+}
