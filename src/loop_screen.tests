@@ -1,6 +1,6 @@
 import ./desk { Desk, left, right }
 import ./helpers { hexagon }
-import ./route { PerHour, Route, Service, Stop, new_stop }
+import ./route { BusCount, PerHour, Route, Service, Stop, new_stop }
 
 // Bus A loses a minute at stop 0, and bus B is held at stop 4 from time 100.
 fn world_with_a_hold(policy: Policy) -> World {
@@ -243,7 +243,8 @@ test "wherever a bus crosses the street, it hides no queue and no queue hides it
 
 // What's left of the buses on the screen, without each letter that's followed by its true load.
 fn Desk.scraps_of_buses(edit self) -> Text {
-  var scraps = ui.highlighted_text(@frame()).replace("1 Loops", "")
+  highlighted = ui.highlighted_text(@frame())
+  var scraps = highlighted.lines()[1..].join("\n")  // The first line has the screen's number.
   for number, bus in @app.experiment.baseline.buses {
     scraps = scraps.replace(bus_letter(number) + "{bus.cabin.riders.size}".pad_start(3), "")
   }
@@ -254,5 +255,23 @@ fn Desk.scraps_of_buses(edit self) -> Text {
 test "on a full road, a bus that's partly covered doesn't show part of its load" {
   var desk = long_loop(160, 30)
   expect desk.screen().contains("H 70▸")
+  expect not desk.scraps_of_buses().bytes.any(byte => byte.is_digit())
+}
+
+test "however many buses there are, every number on one is its whole load" (
+  buses: BusCount,
+  riders_per_hour: PerHour,
+  minutes: Minutes,
+  more_columns: u8,
+) {
+  var desk = Desk.new()
+  desk.app = App.new(Route {
+    stops: List.filled(12, Stop { ..new_stop("Halt"), riders_per_hour }),
+    service: Service { buses, capacity: 999, seconds_to_board: 1 },
+  })
+
+  desk.press("++")
+  for _ in 0..minutes { desk.app.tick() }
+  desk.session.resize((40 + Int(more_columns), 24))
   expect not desk.scraps_of_buses().bytes.any(byte => byte.is_digit())
 }
