@@ -71,4 +71,5 @@ And the rest:
 - In Days, the top row is selected until I move. After that the selection stays with its day as others finish.
 - Enter in the study leaves the speed and the pause as they are, as `r` does. At its question, Esc, Enter, `n` and `q` say no.
 - Of two stops' counts that don't both fit, the selected stop's is drawn, or else the longer queue's. A bus that's crossing the street is drawn a row lower if it would touch the queue at an end of the line.
+- On a full road, buses are drawn over each other, and one that's partly covered shows no load.
 - In the table by stop, counts are in thousands from 100,000 (`764k`), and in millions from 10,000,000 (`12M`).

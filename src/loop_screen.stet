@@ -223,8 +223,9 @@ fn crowd(count: Size, width: Size) -> Text {
 
 // Buses that would cover each other are drawn nose to tail, with the leader in its true place.
 fn draw_buses(edit frame: Frame, track: Track, world: World, queues: [Sign]) {
+  order = gaps.leaders_first(world.spots(), world.length)
   var taken = List<Cell>()
-  for number in gaps.leaders_first(world.spots(), world.length) {
+  for number in order {
     bus = world.buses[number]
     cell = if bus.activity is :turning {
       crossing_cell(track, world, bus, queues)
@@ -233,7 +234,17 @@ fn draw_buses(edit frame: Frame, track: Track, world: World, queues: [Sign]) {
     }
 
     taken.push(cell)
-    label = bus_letter(number) + "{bus.cabin.riders.size}".pad_start(3)
+  }
+
+  for at, cell in taken {
+    bus = world.buses[order[at]]
+
+    // Part of a load would read as a smaller one.
+    is_covered = taken[at + 1..].any(
+      later => later.row == cell.row and (later.column - cell.column).abs() < bus_width
+    )
+    load = if is_covered { "" } else { "{bus.cabin.riders.size}" }
+    label = bus_letter(order[at]) + load.pad_start(3)
     sign = bus_sign(bus, track.arrow(cell))
     text = if cell.row == track.bottom_right.row { sign + label } else { label + sign }
     frame.put(cell.column - bus_width / 2, cell.row, text, Style {
