@@ -1,9 +1,11 @@
 // These tests run the real main on a fake terminal. Time is simulated, so waiting takes no time.
+import json
 import sim
 import sockets { FakeSignals }
 import system { FakeDisk, FakeEnv, FakeLog, FakeStdin, FakeStdout }
 import tasks
 import unix { FakeTerminal }
+import ./route { Route }
 
 with Env = FakeEnv.new(),
   Fs, Disk, FileInfo, FileControl = FakeDisk.new(),
@@ -175,4 +177,57 @@ test "a file that isn't a valid route is refused, and left alone" {
   io.save("route.json", text)
   expect main() == 1 and Log.lines.any(line => line.contains(complaint))
   expect io.read_text("route.json") == text
+}
+
+const set_riders_to_77 = "4\x1b[C\r77\r"
+
+fn sample_with_77() -> Route {
+  var edited = route.sample()
+  edited.stops[0].riders_per_hour = 77
+  edited
+}
+
+// Types these keys, does something outside the program once they're saved, and then quits.
+fn run_with_change<E>(keys: Str, quit: Str, change: fn() fails E) -> u8 {
+  run_as_written()
+  sim.set_max_delay(10ms)  // The steps are a second apart, and have to come in order.
+  Env.arguments = ["route.json"]
+  Stdin.after(1s, keys)
+  Stdin.after(4s, quit)
+  (code, _) = tasks.all(
+    () => main(),
+    () => {
+      _ = tasks.sleep(3s)
+      change()
+    },
+  )
+
+  code
+}
+
+fn has_printed_a_route() -> Bool { Stdout.out.contains(`"stops"`) }
+
+test "quitting writes an edited route again, if its file has been removed" {
+  (quit, code) = each(("q", 0), ("\x03", 130))
+  expect run_with_change(set_riders_to_77, quit, () => io.remove("route.json")) == code
+  expect RouteFile.open("route.json").saved == sample_with_77() and not has_printed_a_route()
+}
+
+test "quitting prints an edited route, if an older copy has been saved over it" {
+  older = route_file.to_json(route.sample())
+  expect run_with_change(set_riders_to_77, each("q", "\x03"), () => io.save("route.json", older))
+    == 1
+  expect io.read_text("route.json") == older
+  expect Stdout.out.contains(route_file.to_json(sample_with_77()))
+  expect Log.lines.any(line => line.contains("the file was changed outside this window"))
+}
+
+test "quitting leaves the file alone, if she made no edit or it has her route" {
+  (keys, theirs) = each(
+    ("4", route_file.to_json(route.sample()).replace(`"hours": 3`, `"hours": 4`)),
+    (set_riders_to_77, json.encode(sample_with_77())),
+  )
+
+  expect run_with_change(keys, "q", () => io.save("route.json", theirs)) == 0
+  expect io.read_text("route.json") == theirs and not has_printed_a_route()
 }
