@@ -181,9 +181,9 @@ test "a file that isn't a valid route is refused, and left alone" {
 
 const set_riders_to_77 = "4\x1b[C\r77\r"
 
-fn sample_with_77() -> Route {
+fn sample_with(riders: route.PerHour) -> Route {
   var edited = route.sample()
-  edited.stops[0].riders_per_hour = 77
+  edited.stops[0].riders_per_hour = riders
   edited
 }
 
@@ -210,7 +210,7 @@ fn has_printed_a_route() -> Bool { Stdout.out.contains(`"stops"`) }
 test "quitting writes an edited route again, if its file has been removed" {
   (quit, code) = each(("q", 0), ("\x03", 130))
   expect run_with_change(set_riders_to_77, quit, () => io.remove("route.json")) == code
-  expect RouteFile.open("route.json").saved == sample_with_77() and not has_printed_a_route()
+  expect RouteFile.open("route.json").saved == sample_with(77) and not has_printed_a_route()
 }
 
 test "quitting prints an edited route, if an older copy has been saved over it" {
@@ -218,16 +218,113 @@ test "quitting prints an edited route, if an older copy has been saved over it" 
   expect run_with_change(set_riders_to_77, each("q", "\x03"), () => io.save("route.json", older))
     == 1
   expect io.read_text("route.json") == older
-  expect Stdout.out.contains(route_file.to_json(sample_with_77()))
+  expect Stdout.out.contains(route_file.to_json(sample_with(77)))
   expect Log.lines.any(line => line.contains("the file was changed outside this window"))
 }
 
 test "quitting leaves the file alone, if she made no edit or it has her route" {
   (keys, theirs) = each(
     ("4", route_file.to_json(route.sample()).replace(`"hours": 3`, `"hours": 4`)),
-    (set_riders_to_77, json.encode(sample_with_77())),
+    (set_riders_to_77, json.encode(sample_with(77))),
   )
 
   expect run_with_change(keys, "q", () => io.save("route.json", theirs)) == 0
   expect io.read_text("route.json") == theirs and not has_printed_a_route()
+}
+
+// There are few of these, so that the file often gets a route that she has had too. 70 is the
+// sample's own.
+type Riders = Int where 70 <= it <= 72
+
+// What she does, what happens to the file, or enough time for a save.
+type Step = set_riders(Riders) | undo | remove | write(Riders) | damage | wait
+type Steps = List<Step> where it.size <= 12
+
+fn Step.duration(self) -> Duration {
+  if self is :wait { 570ms } else { 70ms }
+}
+
+fn file_text() -> Text? {
+  io.read_text("route.json") catch io.Error { reason: :missing, .. } { none }
+}
+
+fn holds(text: Text?, riders: Riders) -> Bool {
+  text is some(held) and json.try_decode<Route>(held) == sample_with(riders)
+}
+
+// What she knows when she quits.
+data Sitting {
+  // Her route after each edit that she hasn't undone, and every one that she has had.
+  routes: List<Riders> = [70],
+  ever_had: List<Riders> = [70],
+  is_last_edit_saved: Bool = false,
+  file: Text? = none,
+}
+
+fn Sitting.riders(self) -> Riders { @routes[@routes.size - 1] }
+
+fn Sitting.take_step(edit self, step: Step) {
+  before = @riders()
+  match step {
+    :set_riders(riders) => if riders != before { @routes.push(riders) }
+    :undo => @routes.truncate(max(@routes.size - 1, 1))
+    :remove => io.remove("route.json")
+    :write(riders) => io.save("route.json", json.encode(sample_with(riders)))
+    :damage => io.save("route.json", `{"stops": [`)
+    :wait => {}
+  }
+
+  _ = tasks.sleep(step.duration())
+  @file = file_text()
+  if @riders() != before {
+    @ever_had.push(@riders())
+    @is_last_edit_saved = false
+  }
+
+  if step is :wait and holds(@file, @riders()) { @is_last_edit_saved = true }
+}
+
+test "whatever happens to the file, quitting leaves an edited route in it or prints it" (
+  steps: Steps,
+) {
+  set_time_limit(120s)
+  run_as_written()
+  sim.set_max_delay(0ms)  // The steps have to come in order.
+  Env.arguments = ["route.json"]
+  (quit, usual_code) = each(("q", 0), ("\x03", 130))
+
+  // The fake doesn't wake a read that's under way for new keys, so they're all queued first.
+  Stdin.after(100ms, " 4\x1b[C")
+  all_steps = [Step.wait][..] + steps
+  var time = 1ms
+  for step in all_steps {
+    if step is :set_riders(riders) { Stdin.after(time, "\r{riders}\r") }
+    if step is :undo { Stdin.after(time, "u") }
+    time += step.duration()
+  }
+
+  Stdin.after(time, quit)
+  (code, sitting) = tasks.all(
+    () => main(),
+    () => {
+      var so_far = Sitting {}
+      for step in all_steps { so_far.take_step(step) }
+      so_far
+    },
+  )
+
+  hers = sitting.riders()
+  if sitting.ever_had.size == 1 or holds(sitting.file, hers) {
+    expect file_text() == sitting.file and not has_printed_a_route() and code == usual_code
+  } else if has_printed_a_route() {
+    expect Stdout.out.contains(route_file.to_json(sample_with(hers))) and code == 1
+    expect sitting.file is not none and file_text() == sitting.file
+  } else {
+    expect holds(file_text(), hers) and code == usual_code
+
+    // Only an edit that was still to be saved replaces anything, and then only her own route.
+    is_replaceable =
+      not sitting.is_last_edit_saved and sitting.ever_had.any(riders => holds(sitting.file, riders))
+    expect sitting.file is none or is_replaceable
+  }
 }
