@@ -21,6 +21,7 @@
 15. With steps of 0:01, every trip is exactly as it is when the gaps are looked at in every second that a bus is ready.
 16. A change in the gaps never ends a step early.
 17. Every number drawn at a stop is the number of people waiting there in that copy.
+18. Once I've edited a route that has a file, quitting leaves it in that file or prints it.
 
 ## Other rules
 The owner has settled these:
@@ -34,7 +35,7 @@ The owner has settled these:
 - For the check across the street, holding and the drawings, a bus that's crossing counts as being short of the stop where it rejoins, by the seconds that it has left to cross.
 - Someone is "left behind" if a full, skipping or turning bus pulls away while they wait, and no other is at the stop, apart from one that's putting people off to turn. One that arrives in that second is at the stop.
 - Once anyone's trip has changed, the comparison's last line says how many have been left behind so far in each copy. A person counts once, however many buses leave them.
-- The file is only read at the start. If an editor or another window changes it after that, it's left alone: the screen says that edits here aren't saved, and the route is printed on quitting. A file that has been removed is written again.
+- The file is only read at the start. It's looked at again when an edit is saved, and on quitting, by Ctrl-C too, if I've made any edit since starting. A missing file is then written again. If an editor or another window has put anything but my route in it, it's left alone: the screen says that edits here aren't saved, and quitting prints the route and exits with 1. The screen needn't warn before my next edit, and doesn't. If I've made no edit, quitting writes and prints nothing.
 - `c` on the route's screen asks before it clears, and only `y` clears. Esc, Enter, `n`, `c` and `q` just close the question. Other keys are ignored while it's open, except that Ctrl-C ends the program.
 - Clearing the route clears its holding, skipping and turning points too. Undoing that, or the adding or removing of a stop, puts those points back as they were. Undoing an edit to a field leaves them alone.
 - A clear always counts as replacing the stops, even if they're just the two blank ones, so it clears every policy's points.
@@ -62,6 +63,7 @@ And the rest:
 - After a bus skips or turns at a stop, the next one there does neither.
 - A change of policy takes effect at once, though a turn that has begun is finished. The screen says when the results mix two policies.
 - An edit to the route restarts the day, and is saved within half a second. The clock stands still on the route's screen. A turning point that an edit or an undo leaves at the end of the line is dropped, and the screen names the stop and any kept policies that lost it.
+- For the check on quitting, an edit counts even if I've undone it, and so does a clear that only took points away. Typing a field's own value isn't an edit. A file that has my route, however it's spaced, isn't rewritten.
 - A route has two stops or more, up to 3,600 people an hour at each, draws of 1 to 999, up to 99 buses for up to 999 people each, times of 1 to 3,600 seconds and a day of up to 24 hours.
 - The speed that's shown is the one asked for. A day with millions of trips runs slower.
 - A study plays one day at a time, for whichever policy has finished the fewest. Changing the number of days discards no finished day, and a copy of a policy starts with the original's figures.

@@ -47,7 +47,7 @@ The turning gap is only checked when a bus decides to turn. Other buses keep mov
 
 A bus is close behind if it could reach the stop within the turning gap, counting what it has left to cross and the drive from where it rejoins. It may yet turn before it gets there, or arrive full. Neither is predicted, so people who are put off can still have a long wait.
 
-You can also write a route's file yourself. `draw` is a stop's popularity as a destination, and anything in `service` may be left out. If you change the file while the program is running, quit and start again: it won't read your changes, or save over them.
+You can also write a route's file yourself. `draw` is a stop's popularity as a destination, and anything in `service` may be left out. If you change the file while the program is running, quit and start again: it won't read your changes, or save over them. Once you've made an edit in the program, quitting checks the file. If it's missing, it's written again. If it holds anything but your route, it's left alone, your route is printed, and the exit code is 1.
 
     {
       "stops": [

@@ -48,6 +48,8 @@ pub type App {
   pub route_column: Size = 0,
   pub service_row: Size = 0,
   pub history: List<Earlier> = [],
+  // An edit counts even if it has been undone.
+  pub readonly has_edited: Bool = false,
   pub speed: Size = 2,
   pub is_paused: Bool = false,
   pub warning: Text = "",

@@ -75,6 +75,7 @@ pub fn App.undo(edit self) {
 
 fn App.change_route(edit self, changed: Route, change: StopChange?) {
   @history.push(Earlier { route: @route(), change })
+  @has_edited = true
   @start_on(changed, change)
 }
 

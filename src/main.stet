@@ -54,9 +54,9 @@ fn main() -> u8 {
     none
   }
 
-  // Her edits are saved however the screen ended.
-  if edit file is some(kept) {
-    kept.save_changes(app.route()) catch e {
+  // Her edits are saved however the screen ended, and whatever has become of the file since.
+  if app.has_edited and edit file is some(kept) {
+    kept.save(app.route()) catch e {
       Console.print(route_file.to_json(app.route()))
       return io.report(1, "buses: can't save the route, so it's printed above: {e}")
     }

@@ -1,4 +1,5 @@
 // These tests run the real main on a fake terminal. Time is simulated, so waiting takes no time.
+import file_details
 import json
 import sim
 import sockets { FakeSignals }
@@ -327,4 +328,13 @@ test "whatever happens to the file, quitting leaves an edited route in it or pri
       not sitting.is_last_edit_saved and sitting.ever_had.any(riders => holds(sitting.file, riders))
     expect sitting.file is none or is_replaceable
   }
+}
+
+test "a file that has her route is enough, even if nothing more can be written there" {
+  is_full = each(true, false)
+  code = run_with_change(set_riders_to_77, "q", () => {
+    if is_full { Fs.free_bytes = 0 } else { file_details.chmod(".", 0o555) }
+  })
+
+  expect code == 0 and not has_printed_a_route()
 }

@@ -1,4 +1,5 @@
 // Keeps a route in a JSON file, so that the planner only has to enter it once.
+import file_details
 import io
 import json
 import ./route { Route }
@@ -23,9 +24,19 @@ pub ChangedElsewhere is Shown {
   fn text(self) -> LogLine { "the file was changed outside this window" }
 }
 
-// Fails rather than replace what an editor or another window has put in the file.
+// This doesn't look at the file unless there's something new to save.
 pub fn RouteFile.save_changes(edit self, current: Route) {
-  if current == @saved { return }
+  if current != @saved { @save(current) }
+}
+
+// Fails rather than replace what an editor or another window has put in the file.
+pub fn RouteFile.save(edit self, current: Route) {
+  // An update needs the right to write, even if it changes nothing.
+  if @holds(current) {
+    @saved = current
+    return
+  }
+
   io.update(@path, contents => {
     if contents is some(bytes) {
       held = json.decode_strict<Route>(bytes) catch _ { fail ChangedElsewhere {} }
@@ -36,6 +47,13 @@ pub fn RouteFile.save_changes(edit self, current: Route) {
   })
 
   @saved = current
+}
+
+// If the file can't be read, saving it says why.
+fn RouteFile.holds(self, current: Route) -> Bool {
+  bytes = file_details.open_regular_file(@path).read_all() catch _ { return false }
+  held = json.decode_strict<Route>(bytes) catch _ { return false }
+  held == current
 }
 
 pub fn to_json(current: Route) -> Text { json.pretty(json.encode(current)) + "\n" }
