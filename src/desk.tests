@@ -35,6 +35,7 @@ pub const up = "\x1b[A"
 pub const down = "\x1b[B"
 pub const right = "\x1b[C"
 pub const left = "\x1b[D"
+pub const end = "\x1b[F"
 
 // The keys that move the length of a hold's steps up or down by this many notches.
 pub fn move_step(notches: Int) -> Text {
@@ -44,6 +45,11 @@ pub fn move_step(notches: Int) -> Text {
 pub fn Desk.finish_day(edit self) {
   @press("+++++")
   while @app.is_running() { @watch(1) }
+}
+
+// This saves drawing the frames in between.
+pub fn Desk.finish_study(edit self) {
+  while @app.is_studying() { @app.study_for(100_000) }
 }
 
 // The words of the line that begins with this text.

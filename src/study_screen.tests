@@ -5,11 +5,6 @@ import ./route { Service, Stop, new_stop }
 // Each reading of the clock takes a millisecond, so that a frame's work comes to an end.
 with Clock = FakeClock { step: 1 }
 
-// This saves drawing the frames in between.
-fn Desk.finish_study(edit self) {
-  while @app.is_studying() { @app.study_for(100_000) }
-}
-
 fn Desk.line(edit self, start: Str) -> Text { @row(start).join(" ") }
 
 test "the figures for holding everywhere, over five days and then one" {
@@ -250,6 +245,15 @@ test "a long list of points scrolls, under all nine policies" {
   expect desk.screen().contains("99") and desk.screen().count("0 of 20") == 9
   desk.press("\x1b[5~".repeat(3))
   expect desk.screen().contains("Hold for") and desk.app.selected_policy == 0
+}
+
+test "the policy that takes a dropped one's place shows its points from the top" {
+  var desk = Desk.new()
+  desk.app = App.new(Route { stops: List.filled_by(100, stop => new_stop("Street {stop}")) })
+  desk.press("6HTkone\rSktwo\r{down}\x1b[6~")
+  expect not desk.screen().contains("Hold for")
+  desk.press("x")
+  expect desk.screen().contains("Policies: two") and desk.screen().contains("Hold for")
 }
 
 test "the stops for a turn at Library" {
