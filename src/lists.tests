@@ -1,7 +1,11 @@
 // Where the two lists that put the worst first, Worse off and Days, open.
 import clock { FakeClock }
 import extra/term_ui as ui
+import ./app { App, StudyView }
 import ./desk { Desk, down, end, up }
+import ./figures
+import ./helpers { hexagon }
+import ./look
 
 with Clock = FakeClock { step: 1 }
 
@@ -52,4 +56,106 @@ test "Days opens at the worst day of the policy that takes a dropped one's place
   expect desk.top_row().starts_with("4 ") and desk.top_row().words().get(4) == "-2:02"
   desk.press("\r")
   expect desk.app.screen is :loops and desk.app.day == 4
+}
+
+// Both lists scroll in this window, and there are two kept policies.
+fn desk_with_short_lists() -> Desk {
+  var desk = Desk.new()
+  desk.app = App.new(hexagon(3, 40))
+  desk.session.resize((80, 9))
+  desk.press("6d5\rHhka\rhkb\r")
+  desk
+}
+
+// Lets the live day and the study finish, without drawing either list.
+fn Desk.catch_up(edit self) {
+  while not @app.experiment.is_over() { @app.tick() }
+  while not @app.study.is_finished() { @app.study_for(100_000) }
+}
+
+fn Desk.open_study(edit self, view: StudyView) {
+  @press("6")
+  while @app.study_view != view { @press("v") }
+}
+
+fn Desk.open_list(edit self, is_days: Bool) {
+  if is_days { @open_study(:days) } else { @press("3") }
+}
+
+// The start of the list's worst row, from the figures and not from the screen.
+fn App.worst_row(self, is_days: Bool) -> Text {
+  if is_days {
+    return "{figures.worst_first(@study.counted_days(@selected_policy))[0]} "
+  }
+
+  worst = @experiment.worse_off(@selected_stop).first() else return ""
+  rider = @experiment.yours.trips[worst].rider
+  "{look.clock(rider.appeared)} {@route().stops[rider.destination].name} "
+}
+
+type Place = loops | compare | people | route | chart | policies | stops | days
+
+// What each does depends on the screen. Enter answers its own question, or renames a stop.
+table Keys  | typed: Str {
+  next      | "\x1b[C"
+  previous  | "\x1b[D"
+  row_down  | "\x1b[B"
+  row_up    | "\x1b[A"
+  replay    | "r"
+  next_day  | "n"
+  hold      | "h"
+  turn      | "t"
+  look_at_w | "ww"
+  remove    | "x"
+  undo      | "u"
+  enter     | "\ry\r"
+}
+
+type Visits = List<(Place, Keys)> where it.size <= 5
+type PolicyRow = Int where 0 <= it <= 2
+
+test "a list opens at its worst case once it lists something else, and otherwise where she left it" (
+  policy: PolicyRow,
+  visits: Visits,
+) {
+  set_time_limit(120s)
+  var desk = desk_with_short_lists()
+  desk.press(down.repeat(policy))
+  desk.catch_up()
+
+  // The row that she left selected in Worse off and in Days, or none for the worst.
+  var left_at = [false, true].map(is_days => {
+    desk.open_list(is_days)
+    desk.press(end)
+    some(desk.selected_row())
+  })
+
+  for (place, keys) in visits {
+    if place is :people | :days and keys is :row_down | :row_up { continue }
+    if StudyView.from_name(place.name) is some(view) {
+      desk.open_study(view)
+    } else {
+      desk.press("{Int(place) + 1}")
+    }
+
+    (stop, name) = (desk.app.selected_stop, copy desk.app.study.rows[desk.app.selected_policy].name)
+    desk.press(keys.typed)
+    if desk.app.dialog is not none { desk.press("\x1b") }
+    (study, row) = (desk.app.study, desk.app.selected_policy)
+    if desk.app.selected_stop != stop or desk.app.experiment.now() == 0 { left_at[0] = none }
+    if study.rows[row].name != name or study.counted_days(row).is_empty() { left_at[1] = none }
+  }
+
+  // If she's on one of the lists, that's read first, before leaving it resets its scrolling.
+  desk.catch_up()
+  is_in_study = desk.app.screen is :study
+  for is_days in [is_in_study, not is_in_study] {
+    desk.open_list(is_days)
+    if left_at[if is_days { 1 } else { 0 }] is some(row) {
+      expect desk.selected_row() == row
+    } else {
+      expect desk.selected_row() == desk.top_row()
+        and desk.top_row().starts_with(desk.app.worst_row(is_days))
+    }
+  }
 }
