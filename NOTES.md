@@ -22,6 +22,7 @@
 16. A change in the gaps never ends a step early.
 17. Every number drawn at a stop is the number of people waiting there in that copy.
 18. Once I've edited a route that has a file, quitting leaves it in that file or prints it.
+19. A list that I haven't moved in opens at its worst case.
 
 ## Other rules
 The owner has settled these:
@@ -46,6 +47,7 @@ The owner has settled these:
 - A kept policy's name has 1 to 12 characters, and isn't in the list already, where "Current" is too.
 - Enter in the study asks first, as clearing does, if it would lose a current policy that has points and matches no kept one.
 - Every count on a loop is whole, with a blank between it and any other. While the copies are identical, both loops show the same counts.
+- A stop's list opens with its top row selected and showing, once another stop has been selected or a day has been started or replayed, on whichever screen. So does Days, once another policy has become the selected one, even by a drop, or its figures have started again. Otherwise both keep my place.
 
 And the rest:
 - People turn up at random at a steady rate, and a given day on a given route always brings the same ones. Driving times never vary.

@@ -39,11 +39,12 @@ pub type App {
   // When the policy last changed, if part of the day had already run under another one.
   pub policy_changed_at: Size? = none,
   pub day: Int = 1,
-  pub selected_stop: Size = 0,
+  pub readonly selected_stop: Size = 0,
+  // A row of that stop's list. It goes back to the worst with another stop or another day.
   pub selected_person: Size = 0,
   pub study_view: StudyView = :policies,
-  pub selected_policy: Size = current_row,
-  // Until she chooses a day, the worst so far is selected.
+  pub readonly selected_policy: Size = current_row,
+  // Until she chooses one of the selected policy's present days, the worst so far is selected.
   pub selected_day: Int? = none,
   pub route_column: Size = 0,
   pub service_row: Size = 0,
@@ -77,6 +78,7 @@ pub fn App.is_running(self) -> Bool { not @is_stopped() and not @experiment.is_o
 pub fn App.replay(edit self) {
   @experiment = Experiment.new(@route(), @day)
   @policy_changed_at = none
+  @selected_person = 0
 }
 
 pub fn App.next_day(edit self) {
@@ -90,9 +92,14 @@ pub fn App.speed_up(edit self) { @speed = min(@speed + 1, speeds.size - 1) }
 
 pub fn App.slow_down(edit self) { @speed = max(@speed - 1, 0) }
 
-pub fn App.select_next(edit self) { @selected_stop = @route().stop_after(@selected_stop) }
+pub fn App.select_stop(edit self, stop: Size) {
+  if stop != @selected_stop { @selected_person = 0 }
+  @selected_stop = stop
+}
 
-pub fn App.select_previous(edit self) { @selected_stop = @route().stop_before(@selected_stop) }
+pub fn App.select_next(edit self) { @select_stop(@route().stop_after(@selected_stop)) }
+
+pub fn App.select_previous(edit self) { @select_stop(@route().stop_before(@selected_stop)) }
 
 pub fn App.toggle(edit self, measure: Measure) {
   if measure.suits(@route(), @selected_stop) {
@@ -117,6 +124,8 @@ pub fn App.adjust(edit self, threshold: Threshold, notches: Int) {
 }
 
 fn App.change_policy(edit self, changed: Policy) {
-  if changed != @policy() and @experiment.now() > 0 { @policy_changed_at = @experiment.now() }
+  if changed == @policy() { return }
+  if @experiment.now() > 0 { @policy_changed_at = @experiment.now() }
+  if @selected_policy == current_row { @selected_day = none }
   @study.set_current(changed)
 }

@@ -108,7 +108,7 @@ type StudySteps = List<StudyStep> where it.size <= 30
 // Takes one step in both. `number` is new each time, so it serves as a new stop's identity too.
 fn take_step(edit app: App, edit model: Model, step: StudyStep, number: Int) {
   if step is :mark(at, _) | :add_stop(at) | :remove_stop(at) {
-    app.selected_stop = at % model.stops.size
+    app.select_stop(at % model.stops.size)
   }
 
   if step is :drop(at) | :watch(at) { app.select_policy(at % model.policies.size) }

@@ -8,8 +8,8 @@ import ./policy { Marks, Policy }
 
 pub fn show(edit app: App) {
   comparison = app.experiment.compare()
-  app.selected_stop =
-    by_stop(app, app.policy(), comparison.overall, stop => comparison.by_stop[stop])
+  selected = by_stop(app, app.policy(), comparison.overall, stop => comparison.by_stop[stop])
+  app.select_stop(selected)
 }
 
 // Draws the table and the sentences under it. Returns the stop that's now selected.

@@ -41,7 +41,7 @@ pub fn App.add_stop(edit self) {
   // allow(slow-guard): the name is only a few bytes long.
   changed.stops.insert(at, new_stop("Stop {changed.stops.size + 1}"))
   @change_route(changed, :added(at))
-  @selected_stop = at
+  @select_stop(at)
   @dialog = :entry(Entry { field: :of_stop(at, :label), is_new_stop: true })
 }
 
@@ -61,7 +61,7 @@ pub fn App.clear_route(edit self) {
   cleared = Route { stops: [new_stop("Stop 1"), new_stop("Stop 2")], service: @route().service }
   has_points = @study.rows.any(row => row.trial.policy.has_points())
   if cleared != @route() or has_points { @change_route(cleared, :cleared) }
-  @selected_stop = 0
+  @select_stop(0)
 }
 
 pub fn App.undo(edit self) {
@@ -90,11 +90,13 @@ fn App.start_on(edit self, route: Route, change: StopChange?, is_undo: Bool = fa
 
   @experiment = Experiment.new(route, @day)
   @policy_changed_at = none
+  @selected_person = 0
+  @selected_day = none
   @fit_to_stops(lost)
 }
 
 fn App.fit_to_stops(edit self, lost: [LostTurn]) {
-  @selected_stop = min(@selected_stop, @route().stops.size - 1)
+  @select_stop(min(@selected_stop, @route().stops.size - 1))
   var sentences = List<Text>()
   for stop, turns in lost.group_by(turn => turn.stop) {
     names = turns.map(turn => "\"{@study.rows[turn.row].name}\"").join(", ")

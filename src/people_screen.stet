@@ -18,7 +18,6 @@ pub fn show(edit app: App) {
   people = app.experiment.worse_off(app.selected_stop)
   stop = app.route().stops[app.selected_stop].name
   ui.label("{people.size.with_noun("person", "people")} from {stop} worse off", style: look.strong)
-  if ui.has_changed("stop", "{app.selected_stop}") { app.selected_person = 0 }
   app.selected_person = ui.table_list(
     "people",
     columns,

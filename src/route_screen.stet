@@ -50,7 +50,7 @@ fn move_down(edit app: App, rows: Int) {
   if app.route_column == service_column {
     app.service_row = (app.service_row + rows).floor_mod(ServiceField.all.size)
   } else {
-    app.selected_stop = (app.selected_stop + rows).floor_mod(app.route().stops.size)
+    app.select_stop((app.selected_stop + rows).floor_mod(app.route().stops.size))
   }
 }
 

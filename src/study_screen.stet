@@ -75,8 +75,8 @@ fn title(app: App) -> Text {
 
 fn policies(edit app: App) {
   // These come before the table, which would take them.
-  if ui.is_pressed(:page_down) { ui.scroll_by("points {app.selected_policy}", rows_per_page) }
-  if ui.is_pressed(:page_up) { ui.scroll_by("points {app.selected_policy}", -rows_per_page) }
+  if ui.is_pressed(:page_down) { ui.scroll_by(points_name(app), rows_per_page) }
+  if ui.is_pressed(:page_up) { ui.scroll_by(points_name(app), -rows_per_page) }
   selected = ui.table_list(
     "policies",
     policy_columns,
@@ -91,7 +91,7 @@ fn policies(edit app: App) {
   )
   app.select_policy(selected)
   ui.separator()
-  ui.scroll("points {app.selected_policy}", takes_focus: false, () => {
+  ui.scroll(points_name(app), takes_focus: false, () => {
     policy = app.study.policy(app.selected_policy)
     for measure in Measure.all {
       ui.styled_text([
@@ -111,6 +111,10 @@ fn policies(edit app: App) {
   if ui.is_pressed(:char('x')) { app.drop_selected() }
 }
 
+// Each policy's points scroll by themselves. Its row wouldn't do, since a drop gives that to
+// another.
+fn points_name(app: App) -> Text { "points {app.study.rows[app.selected_policy].name}" }
+
 fn points(policy: Policy, measure: Measure, route: Route) -> Text {
   var names = List<Text>()
   for stop, marks in policy.marks {
@@ -123,12 +127,13 @@ fn points(policy: Policy, measure: Measure, route: Route) -> Text {
 
 fn stops(edit app: App) {
   days = app.study.counted_days(app.selected_policy)
-  app.selected_stop = compare_screen.by_stop(
+  selected = compare_screen.by_stop(
     app,
     app.study.policy(app.selected_policy),
     figures.overall(days),
     stop => figures.from_stop(days, stop),
   )
+  app.select_stop(selected)
 }
 
 fn day_list(edit app: App) {

@@ -68,7 +68,10 @@ pub fn App.drop_selected(edit self) {
   }
 
   @study.drop_kept(@selected_policy)
-  @select_policy(min(@selected_policy, @study.rows.size - 1))
+
+  // Another policy is now selected, even if the row is the same.
+  @selected_policy = min(@selected_policy, @study.rows.size - 1)
+  @selected_day = none
 }
 
 pub fn App.ask_or_watch(edit self, day: Int) {
