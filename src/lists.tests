@@ -106,6 +106,9 @@ table Keys  | typed: Str {
   hold      | "h"
   turn      | "t"
   look_at_w | "ww"
+  change_w  | "w\x1b[Cw"
+  keep      | "kz\r"
+  add_stop  | "a"
   remove    | "x"
   undo      | "u"
   enter     | "\ry\r"
