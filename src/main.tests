@@ -109,6 +109,16 @@ test "a study runs by itself, and neither it nor a kept policy touches the route
   expect io.read_text("route.json") == hers
 }
 
+test "x in the service leaves the file as it was written" {
+  run_as_written()
+  Env.arguments = ["route.json"]
+  hers = route_file.to_json(route.sample()) + "\n"  // A save would drop the blank line.
+  io.save("route.json", hers)
+  Stdin.after(1s, "4{"\x1b[C".repeat(4)}x")
+  Stdin.after(3s, "q")
+  expect main() == 0 and io.read_text("route.json") == hers
+}
+
 test "Ctrl-Z suspends the program, except at the question" {
   run_as_written()
   (keys, takeovers) = each(("4\x1a", 2), ("4c\x1an", 1))

@@ -635,6 +635,21 @@ test "the last two stops can't be removed" {
   expect desk.app.route().stops.size == 2 and desk.screen().contains("at least two stops")
 }
 
+test "x removes nothing while the cursor is on the service" {
+  var desk = Desk.new()
+  desk.press("H6d1\r")
+  desk.finish_study()
+  figures = desk.row("Current")
+  desk.press("4{right.repeat(4)}x")
+  expect desk.app.route() == sample() and desk.screen().contains("Move to a stop to remove it.")
+  desk.press("6")
+  expect desk.row("Current") == figures
+  desk.press("4u")
+  expect desk.screen().contains("There's nothing to undo.")
+  desk.press("{left}x")
+  expect desk.app.route().stops == sample().stops[1..]
+}
+
 type Action = key(u8) | number(u8) | resize(u8, u8) | watch
 
 test "no keys or window size can break a screen" (actions: List<Action>) {
