@@ -650,6 +650,40 @@ test "x removes nothing while the cursor is on the service" {
   expect desk.app.route().stops == sample().stops[1..]
 }
 
+// The name in the row of stops that has a highlighted cell, if any has.
+fn Desk.highlighted_stop(edit self) -> Text? {
+  frame = @frame()
+  stops_width = 50
+  for line in frame.runs()[1..] {
+    at = line.find_where(run => run.style.reverse) else continue
+    if line[..at].sum(run => run.text.size) >= stops_width { continue }
+    row = line.map(run => run.text).join("")
+    return copy row.cut_text("  ").0
+  }
+
+  none
+}
+
+type Move = left | right | up | down | remove
+
+test "wherever the cursor is, x removes the highlighted stop or nothing" (moves: List<Move>) {
+  var desk = Desk.new()
+  desk.press("4{right.repeat(each(0, 4))}")
+  for move in moves {
+    (before, highlighted) = (copy desk.app.route(), desk.highlighted_stop())
+    desk.press([left, right, up, down, "x"][Int(move)])
+    if move is :remove and highlighted is some(name) and before.stops.size > 2 {
+      expect desk.app.route().stops == before.stops.filter(stop => stop.name != name)
+    } else {
+      expect desk.app.route() == before
+    }
+
+    if move is :remove and highlighted is none {
+      expect desk.screen().contains("Move to a stop to remove it.")
+    }
+  }
+}
+
 type Action = key(u8) | number(u8) | resize(u8, u8) | watch
 
 test "no keys or window size can break a screen" (actions: List<Action>) {
