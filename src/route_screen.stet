@@ -41,9 +41,16 @@ fn keys(edit app: App) {
   if ui.is_pressed(:down) { move_down(edit app, 1) }
   if ui.is_pressed(:enter) { app.dialog = :entry(Entry { field: selected_field(app) }) }
   if ui.is_pressed(:char('a')) { app.add_stop() }
-  if ui.is_pressed(:char('x')) { app.remove_stop() }
+  if ui.is_pressed(:char('x')) { remove_stop(edit app) }
   if ui.is_pressed(:char('c')) { app.dialog = :confirm_clear }
   if ui.is_pressed(:char('u')) { app.undo() }
+}
+
+fn remove_stop(edit app: App) {
+  match selected_field(app) {
+    :of_stop(_, _) => app.remove_stop()
+    :of_service(_) => app.warning = "Move to a stop to remove it."
+  }
 }
 
 fn move_down(edit app: App, rows: Int) {
