@@ -455,9 +455,28 @@ test "the figures for five policies that hold in steps, each of which keeps its 
   expect desk.row("Everyone").last_items(3) == ["2482", "1409", "2:54"]
 }
 
+test "a step that's longer than its own policy's limit is said to be cut short" {
+  set_time_limit(120s)
+  var desk = Desk.new()
+  cut = "Hold in steps of 5:00, cut to 1:30 by the limit"
+  desk.press("6H{move_step(30)}w")
+  expect desk.screen().contains("│ {cut} ")
+  desk.press("wkcut\rw{right.repeat(20)}")
+  expect desk.screen().contains("│ Hold in steps of 5:00, cut to 4:50 by the limit ")
+  desk.press(right)
+  expect desk.screen().contains("│ Hold in steps of 5:00 ") and not desk.screen().contains("cut to")
+  desk.press("{right.repeat(12)}w")
+  desk.finish_study()
+  expect desk.row("Current")[6] == "+75:46" and desk.line("Hold in") == "Hold in steps of 5:00"
+  desk.press(down)
+  expect desk.row("cut")[6] == "+0:01" and desk.line("Hold in") == cut
+}
+
 test "the step's line is in sight under all nine policies" {
   var desk = desk_with_eight_kept()
   expect desk.line("Hold in") == "Hold in steps of 0:01" and desk.screen().count("0 of 20") == 9
+  desk.press(move_step(30))
+  expect desk.line("Hold in") == "Hold in steps of 5:00, cut to 1:30 by the limit"
 }
 
 test "the live day still stands still once the study has finished" {
