@@ -249,6 +249,27 @@ test "on a quiet route, a longer step makes a longer hold" {
   expect losses(desk.people()) == [loss, loss]
 }
 
+type StepNotches = Int where 0 <= it <= 30
+type LimitNotches = Int where 1 <= it <= 42
+
+test "the step's line ends with how long a bus's first step really is" (
+  step: StepNotches,
+  limit: LimitNotches,
+) {
+  set_time_limit(120s)
+  var desk = quiet_desk(step)
+  desk.press("w{left.repeat(42 - limit)}w")
+  desk.watch(1)
+  :holding(hold) = desk.app.experiment.yours.buses[0].activity else panic("bus A is held")
+  (asked, taken) = (look.span(max(10 * step, 1)), look.span(hold.step_ends - hold.step_began))
+  line = "Hold in steps of {asked}"
+    + if taken == asked { "" } else { ", cut to {taken} by the limit" }
+  desk.press("w")
+  expect desk.screen().contains("│ {line}  ")
+  desk.press("w6")
+  expect desk.row("Hold in").join(" ") == line
+}
+
 test "ten seconds into a step, she can clear the holding point or shorten the step" {
   var desk = quiet_desk(6)
   desk.watch(10)
