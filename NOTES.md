@@ -1,8 +1,5 @@
 # Notes
 
-## Open questions
-- Should a step run on past "Hold for at most"? The ticket has a bus wait a whole step, and doesn't mention the limit, but rule 3 says never past it. For now the limit wins, and cuts the last step short: with steps of 1:00 and a limit of 1:30, the second step lasts 0:30. The other way to keep rule 3 would be not to begin a step that doesn't fit, but then a step longer than the limit would hold no bus at all.
-
 ## Rules that must always hold
 1. Both copies get exactly the same passengers at the same times.
 2. If I change nothing, the copies never differ, and nothing that I set touches the second copy.
@@ -31,6 +28,9 @@ The owner has settled these:
 - A gap is the seconds of driving between two buses. Time that they'll spend at stops isn't guessed at.
 - Holds go in steps of 0:01, or of 0:10 to 5:00 by tens, at every holding point. The step is a threshold, and starts at 0:01. A bus that's ready, with a shorter gap ahead than behind, waits for one step, even if another catches up or passes. Boarding counts toward the step. After it, the bus finishes boarding, and its gaps are looked at again as soon as it's ready.
 - Clearing a holding point ends a step there at once. If I change the length during a step, it's over once it has lasted the new length.
+- The limit cuts the last step short: with steps of 1:00 and a limit of 1:30, the second lasts 0:30. When a policy's step is longer than its limit, its line in `w` and in Policies reads "Hold in steps of 5:00, cut to 1:30 by the limit", with its own two values.
+- A step that's over stays over, even if I lengthen the step, raise the limit or set the point again while the bus is still boarding. One that has lasted exactly its length is over.
+- Buses only see my policy while the clock moves, so a change that I take back while it stands still ends no step.
 - Anyone whose whole trip is longer with the policy than without is worse off, even by a second. People count under the stop where they first waited.
 - In deciding a turn, another bus is behind by the time that it needs to reach this stop. For one that's crossing, that's the seconds that it has left, plus the drive onward from where it rejoins, and may be more than a lap. Exactly the turning gap is within it.
 - For the check across the street, holding and the drawings, a bus that's crossing counts as being short of the stop where it rejoins, by the seconds that it has left to cross.
@@ -57,8 +57,6 @@ And the rest:
 - Buses may overtake, and several may load at one stop together. Of two at one stop, the first to arrive is ahead. One that pulls away is ahead from that very second.
 - Time aboard counts as riding, even at a stop or in a hold. A trip that isn't over counts with its time so far.
 - People may board a held bus. At the hold's limit, it finishes boarding before it leaves.
-- A step that's over stays over, even if I lengthen the step, raise the limit or set the point again while the bus is still boarding. One that has lasted exactly its length is over.
-- Buses only see my policy while the clock moves, so a change that I take back while it stands still ends no step.
 - Crowding is judged after the drop-offs.
 - A turn is decided once, after the drop-offs. In that decision, any other bus that's putting people off counts as if it began crossing at that moment, in the gaps on both sides of the street. So one that's about to cross to this side can be the bus that's close behind. Holding goes by where the buses really are.
 - A turn that has begun is finished, however close other buses have come since.

@@ -41,7 +41,7 @@ For a first try, press `H` to hold at every stop, `r` to start the day again and
 
 Each dot is a person waiting. A crowded loop leaves out dots, and then some stops' counts, so a stop with no number may still have a queue. Select it to see: the selected stop's count is never left out, in either loop.
 
-A bus is held in steps, of 0:01 at first. On the last line of `w` you can make them 0:10 to 5:00, to see how much of your gain survives when drivers can't work to the second. A bus waits out its step whatever happens to the gaps, and people board meanwhile. Then it finishes boarding, its gaps are looked at again, and it leaves or begins another. "Hold for at most" still applies, and cuts the last step short, so raise it from 1:30 to try long steps. Clearing the holding point ends a step at once, and a new length applies to a step that's under way.
+A bus is held in steps, of 0:01 at first. On the last line of `w` you can make them 0:10 to 5:00, to see how much of your gain survives when drivers can't work to the second. A bus waits out its step whatever happens to the gaps, and people board meanwhile. Then it finishes boarding, its gaps are looked at again, and it leaves or begins another. "Hold for at most" still applies, and cuts the last step short, so raise it from 1:30 to try long steps. If even the first step is cut, `w` and the study's Policies say so: "Hold in steps of 5:00, cut to 1:30 by the limit". Clearing the holding point ends a step at once, and a new length applies to a step that's under way.
 
 The turning gap is only checked when a bus decides to turn. Other buses keep moving while it puts people off and crosses, and a turn that has begun is always finished, so it can rejoin closer to one of them than the turning gap. On day 3 of the sample route, with a turn at Library and a gap of 1:00, D begins crossing at 1h05 with a bus 45 seconds behind it on the other side.
 

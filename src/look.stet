@@ -34,6 +34,8 @@ pub fn threshold(policy: Policy, which: Threshold) -> Text {
     :max_hold => "Hold for at most {span(policy.max_hold)}"
     :crowded_at => "Skip pickups when at least {policy.crowded_at}% full"
     :turn_gap => "Turn early when the next bus is within {span(policy.turn_gap)}"
+    :hold_step if policy.hold_step > policy.max_hold =>
+      "Hold in steps of {span(policy.hold_step)}, cut to {span(policy.max_hold)} by the limit"
     :hold_step => "Hold in steps of {span(policy.hold_step)}"
   }
 }
