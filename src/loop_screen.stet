@@ -142,31 +142,29 @@ fn draw_crossing(edit frame: Frame, track: Track, column: Int) {
 }
 
 // One line of text beside a stop, and the cell where it starts.
-data Sign { stop: Size, text: Text, start: Cell }
+data Sign { stop: Size, text: Text, start: Cell, width: Size }
 
-// `line` counts away from the road, and `columns` is the width that it has to stay inside.
+// `line` counts away from the road. It stays inside a frame that has this many columns.
 fn Sign.new(track: Track, stop: Size, line: Size, take text: Text, columns: Size) -> Sign {
   cell = track.stop_cell(stop)
-  size = tui.display_width(text)
+  width = tui.display_width(text)
   (column, row) = if cell.row == track.top_left.row {
-    (cell.column - size / 2, cell.row - 1 - line)
+    (cell.column - width / 2, cell.row - 1 - line)
   } else if cell.row == track.bottom_right.row {
-    (cell.column - size / 2, cell.row + 1 + line)
+    (cell.column - width / 2, cell.row + 1 + line)
   } else if stop == 0 {
     (cell.column + 4, cell.row - line)
   } else {
-    (cell.column - 3 - size, cell.row - line)
+    (cell.column - 3 - width, cell.row - line)
   }
 
-  Sign { stop, text, start: Cell { column: max(min(column, columns - size), 0), row } }
+  Sign { stop, text, start: Cell { column: max(min(column, columns - width), 0), row }, width }
 }
-
-fn Sign.width(self) -> Size { tui.display_width(@text) }
 
 // Whether there would be no blank between it and this many cells from `start` on.
 fn Sign.touches(self, start: Cell, width: Size) -> Bool {
   start.row == @start.row
-    and start.column <= @start.column + @width()
+    and start.column <= @start.column + @width
     and @start.column <= start.column + width
 }
 
@@ -174,7 +172,7 @@ fn Sign.draw(self, edit frame: Frame, style: Style) {
   frame.put(@start.column, @start.row, @text, style)
 }
 
-// A stop's share of the road's length, unless it's at an end or is to have more.
+// A stop's share of the road. The ends always have room for a name, as does one that `is_roomy`.
 fn sign_width(track: Track, stop: Size, is_roomy: Bool = false) -> Size {
   is_end = track.top_left.row < track.stop_cell(stop).row < track.bottom_right.row
   (track.stop_spacing() - 1).clamp(if is_roomy or is_end { roomy_sign } else { 1 }, widest_sign)
@@ -196,15 +194,15 @@ fn queue_signs(track: Track, world: World, selected: Size, columns: Size) -> Lis
   var signs = List<Sign>()
   for stop in stops.sorted_by(stop => (stop != selected, -counts[stop])) {
     bare = Sign.new(track, stop, 0, "{counts[stop]}", columns)
-    if not signs.any(other => other.touches(bare.start, bare.width())) { signs.push(bare) }
+    if not signs.any(other => other.touches(bare.start, bare.width)) { signs.push(bare) }
   }
 
   // Dots get what's left, within their stop's share, or they'd push its digits over to the next.
   for at in 0..signs.size {
     stop = signs[at].stop
-    for width in reverse signs[at].width()..sign_width(track, stop) + 1 {
+    for width in reverse signs[at].width..sign_width(track, stop) + 1 {
       dotted = Sign.new(track, stop, 0, crowd(counts[stop], width), columns)
-      if signs.all(other => other.stop == stop or not other.touches(dotted.start, dotted.width())) {
+      if signs.all(other => other.stop == stop or not other.touches(dotted.start, dotted.width)) {
         signs[at] = dotted
         break
       }
