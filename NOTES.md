@@ -36,7 +36,7 @@ The owner has settled these:
 - For the check across the street, holding and the drawings, a bus that's crossing counts as being short of the stop where it rejoins, by the seconds that it has left to cross.
 - Someone is "left behind" if a full, skipping or turning bus pulls away while they wait, and no other is at the stop, apart from one that's putting people off to turn. One that arrives in that second is at the stop.
 - Once anyone's trip has changed, the comparison's last line says how many have been left behind so far in each copy. A person counts once, however many buses leave them.
-- The file is only read at the start. It's looked at again when an edit is saved, and on quitting, by Ctrl-C too, if I've made any edit since starting. A missing file is then written again. If an editor or another window has put anything but my route in it, it's left alone: the screen says that edits here aren't saved, and quitting prints the route and exits with 1. The screen needn't warn before my next edit, and doesn't. If I've made no edit, quitting writes and prints nothing.
+- The route is only loaded from the file at the start. The file is checked when an edit is saved, and on quitting, by Ctrl-C too, if I've made any edit since starting. A missing file is then written again. If an editor or another window has put anything but my route in it, it's left alone: the screen says that edits here aren't saved, and quitting prints the route and exits with 1. The screen needn't warn before my next edit, and doesn't. If I've made no edit, quitting writes and prints nothing.
 - `x` on the route's screen removes the highlighted stop. Anywhere in Service it changes nothing, and says "Move to a stop to remove it."
 - `c` on the route's screen asks before it clears, and only `y` clears. Esc, Enter, `n`, `c` and `q` just close the question. Other keys are ignored while it's open, except that Ctrl-C ends the program.
 - Clearing the route clears its holding, skipping and turning points too. Undoing that, or the adding or removing of a stop, puts those points back as they were. Undoing an edit to a field leaves them alone.

@@ -27,7 +27,7 @@ For a first try, press `H` to hold at every stop, `r` to start the day again and
 | `1` | The two live loops |
 | `2` | Waiting and riding time by stop, with how many are better and worse off, and by how much, and how many were left behind in each copy |
 | `3` | Each person from the selected stop who is worse off, and what happened to them |
-| `4` | Enter the stops, their demand and the service. There, `c` asks whether to clear every stop, and only `y` does it |
+| `4` | Enter the stops, their demand and the service. There, `x` removes the highlighted stop, `c` asks whether to clear every stop, and only `y` does it |
 | `5` | A time-distance chart, where bunching is lines that run together |
 | `6` | Study policies over many days, side by side |
 | `←` `→` | Select a stop |
@@ -126,10 +126,11 @@ The proofs don't show that a day ends, or that the program can't crash.
 - The policy that you set with the keys is the one that your copy runs, and changing only its thresholds leaves the copies identical.
 - The values that `w` offers, and that steps of 0:01 give the same figures for whole days as before there were steps.
 - The screens. The proofs stop at the totals and the lists, so handing the comparison the two copies the right way round, the averages, and every row, sentence and drawing are only tested. So are the overall waiting and riding times.
+- That every number drawn at a stop is its queue, which counts a crowded loop leaves out, and where a stop's list and Days open.
 - The study's screen and keys: which days and which policy each view adds up, which row `x` and Enter act on, the order of the days, how many were helped and hurt, which names are refused, and when Enter asks.
 - That an edit tells the study what it changed, which stops count as an end of the line, and that a run of undos brings back the right points each time.
 - That the live day's clock stands still on the study's screen, and that the study answers keys as it works and holds only one day's people at a time.
 - Who counts as put off, how long each person was held, and that people join the back of the right queue.
-- How many people turn up, and editing and saving a route. That includes that asking to clear it changes nothing until you answer `y`.
+- How many people turn up, and editing and saving a route. That includes that asking to clear it changes nothing until you answer `y`, and that quitting leaves an edited route in its file or prints it.
 
 Numbers that are typed or read from a file are checked against their ranges as they come in. Indexes and sums are checked at run time.
