@@ -227,6 +227,7 @@ fn World.act(edit self, number: Size, policy: Policy) {
   proved require number < @buses.size and @buses[number].busy_until <= @now
   proved require is_step_timed_by(@buses[number], @now, policy)
 
+  // --- Where the bus goes ---
   // No bus jumps. Only time moves one, except that one which begins crossing the street then counts
   // as being on the other side.
   claim @buses == (old @buses).with_item_at(number, @buses[number])
@@ -246,6 +247,7 @@ fn World.act(edit self, number: Size, policy: Policy) {
     @buses[number].stop == before.stop and @buses[number].reaches_stop_at == before.reaches_stop_at
   }
 
+  // --- Getting on and off ---
   // People only move between this bus and the stop where it stands, and keep their time so far.
   claim @trips.size == old @trips.size
   claim every person, trip in @trips {
@@ -254,6 +256,17 @@ fn World.act(edit self, number: Size, policy: Policy) {
       and (trip.place == was.place or can_move(was, trip.place, before, number))
       and trip.waiting_time(@now) == was.waiting_time(@now)
       and trip.riding_time(@now) == was.riding_time(@now)
+  }
+
+  // No bus carries anyone past their stop: it unloads until all who want this one are off.
+  claim if before.activity is :unloading {
+    (@buses[number].activity is not :unloading) == (old self).is_deciding(before)
+  }
+
+  // A bus that's picking up takes someone whenever it has room and anyone is waiting.
+  claim if before.activity is :loading | :holding(_) and not (old self).is_ready(before) {
+    @buses[number].cabin.riders.size > before.cabin.riders.size
+      and @buses[number].activity == before.activity
   }
 
   // Each person takes the route's time to get on or off, which is what makes buses bunch.
@@ -267,22 +280,14 @@ fn World.act(edit self, number: Size, policy: Policy) {
       and @buses[number].busy_until == @now + @route.service.seconds_to_alight
   }
 
-  // A bus starts a turn only if another is within the turning gap behind it, and none is within
-  // that gap across the street, counting every bus that has begun a turn as over there.
-  claim if has_begun_turn(@buses[number]) and not has_begun_turn(old @buses[number]) {
-    policy.marks[old @buses[number].stop].turns
-      and (old self).has_bus_behind(number, policy.turn_gap)
-      and (old self).is_clear_across(number, policy.turn_gap)
-  }
+  // --- Turning ---
+  // A bus starts a turn just when it has made its drop-offs, and may turn there.
+  claim (has_begun_turn(@buses[number]) and not has_begun_turn(before))
+    == ((old self).is_deciding(before) and (old self).may_turn(number, policy))
 
   // Nobody is put off for a bus that isn't coming.
   claim if has_begun_turn(@buses[number]) and not has_begun_turn(before) {
     (old self).has_bus_coming(number, policy.turn_gap)
-  }
-
-  // After its drop-offs, it does start one if that's allowed and the last bus here picked up.
-  claim if (old self).is_deciding(before) {
-    (@buses[number].activity is :emptying) == (old self).may_turn(number, policy)
   }
 
   // A turn that has begun is finished, whatever the policy now says and wherever the others are.
@@ -299,17 +304,14 @@ fn World.act(edit self, number: Size, policy: Policy) {
   // another stop, since a turn is only decided after the drop-offs that follow a drive.
   claim can_follow(before.activity, @buses[number].activity)
 
-  // One that doesn't turn skips just when it's crowded at a skipping point, and the last bus here
+  // --- Skipping ---
+  // A bus that doesn't turn skips just when it's crowded at a skipping point, and the last bus here
   // picked up.
   claim if (old self).is_deciding(before) and @buses[number].activity is not :emptying {
     (@buses[number].activity is :skipping) == (old self).may_skip(before, policy)
   }
 
-  // No bus carries anyone past their stop: it unloads until all who want this one are off.
-  claim if before.activity is :unloading {
-    (@buses[number].activity is not :unloading) == (old self).is_deciding(before)
-  }
-
+  // --- Passing a stop over, and leaving people behind ---
   // A stop remembers whether its last bus picked up, and only the next bus there changes that.
   claim every stop, platform in @platforms {
     if stop == before.stop and ((old self).is_deciding(before) or before.activity is :turning) {
@@ -317,12 +319,6 @@ fn World.act(edit self, number: Size, policy: Policy) {
     } else {
       platform.was_passed_over == (old @platforms)[stop].was_passed_over
     }
-  }
-
-  // A bus that's picking up takes someone whenever it has room and anyone is waiting.
-  claim if before.activity is :loading | :holding(_) and not (old self).is_ready(before) {
-    @buses[number].cabin.riders.size > before.cabin.riders.size
-      and @buses[number].activity == before.activity
   }
 
   // Someone is only marked as left behind when a bus pulls away from where they wait, and no other
@@ -343,6 +339,7 @@ fn World.act(edit self, number: Size, policy: Policy) {
     if is_left or (old @trips)[person].was_left_behind { trip.was_left_behind }
   }
 
+  // --- Holding ---
   // A bus that's ready to leave is held just when it's in a step or the rule begins one, and
   // otherwise drives on.
   claim if (old self).is_ready(before) {
@@ -428,12 +425,12 @@ fn World.serve_or_pass_over(edit self, number: Size, policy: Policy) {
   }
 
   Bus { stop, cabin, .. } = @buses[number]
-  turns = @should_turn(number, policy)
   was_passed_over = @platforms[stop].was_passed_over
-  @platforms[stop].was_passed_over = true
-  if turns {
+  if @should_turn(number, policy) {
+    @platforms[stop].was_passed_over = true
     @buses[number].activity = :emptying
   } else if policy.should_skip(stop, cabin.riders.size, cabin.capacity, was_passed_over) {
+    @platforms[stop].was_passed_over = true
     @drive_on(number, :skipping)
   } else {
     @serve(number)

@@ -222,6 +222,8 @@ spec fn World.is_clear_across(self, number: Size, gap: Int) -> Bool {
   }
 }
 
+// A bus may turn only if another is within the turning gap behind it, and none is within that gap
+// across the street, counting every bus that has begun a turn as over there.
 spec fn World.may_turn(self, number: Size, policy: Policy) -> Bool {
   policy.marks[@buses[number].stop].turns
     and not @platforms[@buses[number].stop].was_passed_over
