@@ -1,14 +1,14 @@
 import extra/term_ui as ui
 import extra/tui { Frame }
 import ./app { App, ticks_per_second }
-import ./route { sample }
+import ./route { Route, sample }
 import ./view
 
 // A planner at a terminal of 80 by 24.
 pub data Desk { app: App, session: ui.Session }
 
-pub fn Desk.new() -> Desk {
-  var desk = Desk { app: App.new(sample()), session: ui.Session.new((80, 24)) }
+pub fn Desk.new(route: Route = sample()) -> Desk {
+  var desk = Desk { app: App.new(route), session: ui.Session.new((80, 24)) }
   _ = desk.screen()
   desk
 }
@@ -36,6 +36,8 @@ pub const down = "\x1b[B"
 pub const right = "\x1b[C"
 pub const left = "\x1b[D"
 pub const end = "\x1b[F"
+pub const page_up = "\x1b[5~"
+pub const page_down = "\x1b[6~"
 
 // The keys that move the length of a hold's steps up or down by this many notches.
 pub fn move_step(notches: Int) -> Text {
@@ -47,15 +49,25 @@ pub fn Desk.finish_day(edit self) {
   while @app.is_running() { @watch(1) }
 }
 
-// This saves drawing the frames in between.
+// This saves drawing the frames in between, and works whichever screen is showing.
 pub fn Desk.finish_study(edit self) {
-  while @app.is_studying() { @app.study_for(100_000) }
+  while not @app.study.is_finished() { @app.study_for(100_000) }
 }
 
-// The words of the line that begins with this text.
-pub fn Desk.row(edit self, start: Str) -> List<Text> {
+// A row's words with one space between them, and without a scroll bar or a box's sides.
+pub fn squeezed(row: Str) -> Text {
+  row.replace("┃", "").replace("│", "").words().list().join(" ")
+}
+
+// The line that begins with this text, squeezed.
+pub fn Desk.line(edit self, start: Str) -> Text {
   screen = @screen()
   line =
     screen.lines().first_where(each => each.starts_with(start)) else panic("there's no such row")
+  squeezed(line)
+}
+
+pub fn Desk.row(edit self, start: Str) -> List<Text> {
+  line = @line(start)
   line.words().map(word => "{word}")
 }

@@ -2,24 +2,20 @@
 import clock { FakeClock }
 import extra/term_ui as ui
 import ./app { App, StudyView }
-import ./desk { Desk, down, end, up }
+import ./desk { Desk, down, end, left, right, squeezed, up }
 import ./figures
 import ./helpers { hexagon }
 import ./look
 
 with Clock = FakeClock { step: 1 }
 
-fn without_padding(row: Str) -> Text {
-  row.replace("┃", "").replace("│", "").words().list().join(" ")
-}
-
 // The first row that's showing, under the screens' names, the title and the headings.
-fn Desk.top_row(edit self) -> Text { without_padding(@screen().lines()[3]) }
+fn Desk.top_row(edit self) -> Text { squeezed(@screen().lines()[3]) }
 
 // The first line that's highlighted has the screen's name.
 fn Desk.selected_row(edit self) -> Text {
   highlighted = ui.highlighted_text(@frame())
-  without_padding(highlighted.lines().get(1) else "")
+  squeezed(highlighted.lines().get(1) else "")
 }
 
 test "a stop's list keeps her place, until another stop is selected or another day begins" {
@@ -60,8 +56,7 @@ test "Days opens at the worst day of the policy that takes a dropped one's place
 
 // Both lists scroll in this window, and there are two kept policies.
 fn desk_with_short_lists() -> Desk {
-  var desk = Desk.new()
-  desk.app = App.new(hexagon(3, 40))
+  var desk = Desk.new(hexagon(3, 40))
   desk.session.resize((80, 9))
   desk.press("6d5\rHhka\rhkb\r")
   desk
@@ -70,7 +65,7 @@ fn desk_with_short_lists() -> Desk {
 // Lets the live day and the study finish, without drawing either list.
 fn Desk.catch_up(edit self) {
   while not @app.experiment.is_over() { @app.tick() }
-  while not @app.study.is_finished() { @app.study_for(100_000) }
+  @finish_study()
 }
 
 fn Desk.open_study(edit self, view: StudyView) {
@@ -97,16 +92,16 @@ type Place = loops | compare | people | route | chart | policies | stops | days
 
 // What each does depends on the screen. Enter answers its own question, or renames a stop.
 table Keys  | typed: Str {
-  next      | "\x1b[C"
-  previous  | "\x1b[D"
-  row_down  | "\x1b[B"
-  row_up    | "\x1b[A"
+  next      | right
+  previous  | left
+  row_down  | down
+  row_up    | up
   replay    | "r"
   next_day  | "n"
   hold      | "h"
   turn      | "t"
   look_at_w | "ww"
-  change_w  | "w\x1b[Cw"
+  change_w  | "w{right}w"
   keep      | "kz\r"
   add_stop  | "a"
   remove    | "x"

@@ -1,4 +1,4 @@
-import ./desk { Desk, left, right }
+import ./desk { Desk, left, right, squeezed }
 import ./helpers { hexagon }
 import ./route { BusCount, PerHour, Route, Service, Stop, new_stop }
 
@@ -35,8 +35,7 @@ test "a loop shows its buses and their loads, the queues, and the gaps of a bus 
 
 // Day 1 of a route with a bus for every four stops, paused after this many minutes.
 fn long_loop(stops: Size, minutes: Size) -> Desk {
-  var desk = Desk.new()
-  desk.app = App.new(Route {
+  var desk = Desk.new(Route {
     stops: List.filled(stops, Stop { ..new_stop("Halt"), riders_per_hour: 40 }),
     service: Service { buses: stops / 4 },
   })
@@ -55,7 +54,7 @@ const homeward_lines = [9, 19]
 fn Desk.numbers_on(edit self, line: Size) -> Text {
   var text = copy @screen().lines()[line]
   for dot in dots[1..] { text = text.replace(dot, "") }
-  " {text.words().list().join(" ")} "
+  " {squeezed(text)} "
 }
 
 test "on 40 stops, the selected stop's queue doesn't run into its neighbor's" {
@@ -99,8 +98,7 @@ fn crossing_by_a_crowd(stops: Size) -> Desk {
 
   route.stops[0].riders_per_hour = 3600
   route.stops[stops - 1].seconds_to_next = 200
-  var desk = Desk.new()
-  desk.app = App.new(route)
+  var desk = Desk.new(route)
   desk.press("{right}t{left}--")
   while not desk.is_bus_crossing() and desk.app.is_running() { desk.app.tick() }
   expect desk.is_bus_crossing()
@@ -213,8 +211,7 @@ test "on any loop, each number is its stop's queue, and only a crowd of numbers 
 ) {
   set_time_limit(120s)
   stops = 2 + Int(more_stops)
-  var desk = Desk.new()
-  desk.app = App.new(Route {
+  var desk = Desk.new(Route {
     stops: List.filled_by(stops, stop => Stop {
       ..new_stop("Halt"),
       riders_per_hour: demands[stop % demands.size],
@@ -264,8 +261,7 @@ test "however many buses there are, every number on one is its whole load" (
   minutes: Minutes,
   more_columns: u8,
 ) {
-  var desk = Desk.new()
-  desk.app = App.new(Route {
+  var desk = Desk.new(Route {
     stops: List.filled(12, Stop { ..new_stop("Halt"), riders_per_hour }),
     service: Service { buses, capacity: 999, seconds_to_board: 1 },
   })

@@ -1,11 +1,9 @@
 import clock { FakeClock }
-import ./desk { Desk, down, left, move_step, right, up }
-import ./route { Service, Stop, new_stop }
+import ./desk { Desk, down, left, move_step, page_down, page_up, right, squeezed, up }
+import ./helpers { long_route, quiet_route }
 
 // Each reading of the clock takes a millisecond, so that a frame's work comes to an end.
 with Clock = FakeClock { step: 1 }
-
-fn Desk.line(edit self, start: Str) -> Text { @row(start).join(" ") }
 
 test "the figures for holding everywhere, over five days and then one" {
   var desk = Desk.new()
@@ -177,7 +175,7 @@ test "a ninth policy is refused until one is dropped" {
 test "she's told of every turn that an edit drops, from every policy" {
   var desk = desk_with_eight_kept()
   desk.press("4x")
-  words = desk.screen().words().list().join(" ")
+  words = squeezed(desk.screen())
   expect words.contains("at Station in") and words.contains("at Ropewalk in")
   expect desk.names().all(name => words.count(name) == 2)
 }
@@ -236,21 +234,19 @@ test "the selected policy's points and thresholds are shown" {
 }
 
 test "a long list of points scrolls, under all nine policies" {
-  var desk = Desk.new()
-  desk.app = App.new(Route { stops: List.filled_by(100, stop => new_stop("Street {stop}")) })
+  var desk = Desk.new(long_route(100))
   desk.press("6T")
   for number in 1..=8 { desk.press("kturns {number}\r") }
   expect not desk.screen().contains("99")
-  desk.press("\x1b[6~".repeat(3))
+  desk.press(page_down.repeat(3))
   expect desk.screen().contains("99") and desk.screen().count("0 of 20") == 9
-  desk.press("\x1b[5~".repeat(3))
+  desk.press(page_up.repeat(3))
   expect desk.screen().contains("Hold for") and desk.app.selected_policy == 0
 }
 
 test "the policy that takes a dropped one's place shows its points from the top" {
-  var desk = Desk.new()
-  desk.app = App.new(Route { stops: List.filled_by(100, stop => new_stop("Street {stop}")) })
-  desk.press("6HTkone\rSktwo\r{down}\x1b[6~")
+  var desk = Desk.new(long_route(100))
+  desk.press("6HTkone\rSktwo\r{down}{page_down}")
   expect not desk.screen().contains("Hold for")
   desk.press("x")
   expect desk.screen().contains("Policies: two") and desk.screen().contains("Hold for")
@@ -277,10 +273,8 @@ test "the stops for a turn at Library" {
 
 // The words of each row that Days is showing.
 fn Desk.day_rows(edit self) -> List<Text> {
-  screen = @screen().replace("┃", "").replace("│", "")
-  screen.lines()[3..21]
-    .filter(line => not line.is_blank())
-    .map(line => line.words().list().join(" "))
+  screen = @screen()
+  screen.lines()[3..21].map(squeezed).filter(row => not row.is_empty())
 }
 
 test "the days for holding at Depot" {
@@ -315,12 +309,7 @@ test "the selection stays with the day that she chose, as worse ones finish" {
 }
 
 fn quiet_study(riders_per_hour: u8) -> Desk {
-  var desk = Desk.new()
-  desk.app = App.new(Route {
-    stops: List.filled(2, Stop { name: "Halt", riders_per_hour, draw: 1, seconds_to_next: 300 }),
-    service: Service { buses: 2, seconds_to_board: 30, hours: 1 },
-  })
-
+  var desk = Desk.new(quiet_route(riders_per_hour))
   desk.press("6Hd8\r")
   desk.finish_study()
   desk
@@ -408,8 +397,7 @@ test "y plays the day that she chose, even if a worse one finished while she was
 }
 
 test "on a long route, Stops scrolls and keeps its totals and sentences in sight" {
-  var desk = Desk.new()
-  desk.app = App.new(Route { stops: List.filled_by(30, stop => new_stop("Street {stop}")) })
+  var desk = Desk.new(long_route(30))
   desk.press("6Hd1\rv{left}")
   desk.finish_study()
   expect ["Street 29", "Everyone", "Put off early"].all(text => desk.screen().contains(text))

@@ -1,6 +1,7 @@
 import clock { FakeClock }
-import ./desk { Desk, down, left, move_step, right, up }
+import ./desk { Desk, down, left, move_step, right, squeezed, up }
 import ./fields { ServiceField }
+import ./helpers { long_route, quiet_route }
 import ./policy { Policy }
 import ./route { Stop, sample }
 import ./trip { Trip }
@@ -220,12 +221,7 @@ test "the figures for steps of 0:30 at Depot and Harbor, with skipping and a tur
 
 // Day 7 of a route with hardly any riders, with a hold at its first stop. Bus A gets there now.
 fn quiet_desk(notches: Int) -> Desk {
-  var desk = Desk.new()
-  desk.app = App.new(route.Route {
-    stops: List.filled(2, Stop { name: "Halt", riders_per_hour: 1, draw: 1, seconds_to_next: 300 }),
-    service: route.Service { buses: 2, seconds_to_board: 30, hours: 1 },
-  })
-
+  var desk = Desk.new(quiet_route(1))
   desk.press("hw{right.repeat(33)}w{move_step(notches)}{"n".repeat(6)}+++")
   desk.watch(6)
   desk.press("-----")
@@ -267,7 +263,7 @@ test "the step's line ends with how long a bus's first step really is" (
   desk.press("w")
   expect desk.screen().contains("│ {line}  ")
   desk.press("w6")
-  expect desk.row("Hold in").join(" ") == line
+  expect desk.line("Hold in") == line
 }
 
 test "ten seconds into a step, she can clear the holding point or shorten the step" {
@@ -382,7 +378,7 @@ test "the last line counts the people left behind so far in each copy" {
   alone = people.count(person => person.alone.was_left_behind)
   yours = people.count(person => person.yours.was_left_behind)
   put_off = people.count(person => person.yours.was_put_off)
-  expect desk.row("Left behind").join(" ")
+  expect desk.line("Left behind")
     == "Left behind: {alone} alone, {yours} with your policy. Put off early: {put_off}."
 }
 
@@ -419,8 +415,7 @@ test "each stop's list has a true row for everyone who is worse off, with the wo
     screen = desk.screen()
     lines = screen.lines().filter(line => not line.is_blank())
     expect lines[1] == "{expected.size} people from {details.name} worse off"
-    expect lines[3..lines.size - 2].map(line => line.words().list().join(" "))
-      == expected.map(person => person.listing())
+    expect lines[3..lines.size - 2].map(squeezed) == expected.map(person => person.listing())
     desk.press(right)
   }
 }
@@ -729,9 +724,7 @@ test "no keys or window size can break a screen" (actions: List<Action>) {
 }
 
 test "on a long route, the ends and the selected stop are still named" {
-  var desk = Desk.new()
-  desk.app =
-    App.new(route.Route { stops: List.filled_by(60, stop => route.new_stop("Street {stop}")) })
+  var desk = Desk.new(long_route(60))
   desk.press(right.repeat(17))
   screen = desk.screen()
   expect screen.contains("Street 0")
