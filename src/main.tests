@@ -6,6 +6,7 @@ import sockets { FakeSignals }
 import system { FakeDisk, FakeEnv, FakeLog, FakeStdin, FakeStdout }
 import tasks
 import unix { FakeTerminal }
+import ./desk { right }
 import ./route { Route }
 
 with Env = FakeEnv.new(),
@@ -48,6 +49,32 @@ const rename = "4\rFerry\r"
 
 fn first_saved_stop() -> Text { RouteFile.open("route.json").saved.stops[0].name }
 
+// Runs the program on route.json, and does something outside it after this long.
+fn run_with_outsider<T, E>(delay: Duration, act: fn() -> T fails E) -> (u8, T) {
+  run_as_written()
+  Env.arguments = ["route.json"]
+  tasks.all(
+    () => main(),
+    () => {
+      _ = tasks.sleep(delay)
+      act()
+    },
+  )
+}
+
+// Types these keys and later quits, and expects her file to be just as she wrote it.
+fn run_without_saving(keys: Str, quit: Str) -> u8 {
+  run_as_written()
+  Env.arguments = ["route.json"]
+  hers = route_file.to_json(route.sample()) + "\n"  // A save would drop the blank line.
+  io.save("route.json", hers)
+  Stdin.after(1s, keys)
+  Stdin.after(3s, quit)
+  code = main()
+  expect io.read_text("route.json") == hers
+  code
+}
+
 test "a route that she enters is there the next time" {
   run_as_written()
   Env.arguments = ["route.json"]
@@ -69,54 +96,25 @@ test "an edit just before a signal is saved" {
 }
 
 test "an edit is saved within half a second, while the program is still running" {
-  run_as_written()
   sim.set_max_delay(0ms)  // This times the program's wait, and not the disk.
-  Env.arguments = ["route.json"]
   typed_at = each(1010ms, 1510ms)
   Stdin.after(typed_at, rename)
   Stdin.after(3s, "q")
-  (code, saved) = tasks.all(
-    () => main(),
-    () => {
-      _ = tasks.sleep(typed_at + 500ms)
-      first_saved_stop()
-    },
-  )
-
+  (code, saved) = run_with_outsider(typed_at + 500ms, () => first_saved_stop())
   expect code == 0 and saved == "Ferry"
 }
 
 test "asking to clear leaves the file as it was written, unless she answers y" {
-  run_as_written()
-  Env.arguments = ["route.json"]
-  hers = route_file.to_json(route.sample()) + "\n"  // A save would drop the blank line.
-  io.save("route.json", hers)
-  (keys, code) = each(("qq", 0), ("nq", 0), ("\x03", 130))
-  Stdin.after(1s, "4c")
-  Stdin.after(3s, keys)
-  expect main() == code and Stdout.out.contains("Clear all 12 stops?")
-  expect io.read_text("route.json") == hers
+  (quit, code) = each(("qq", 0), ("nq", 0), ("\x03", 130))
+  expect run_without_saving("4c", quit) == code and Stdout.out.contains("Clear all 12 stops?")
 }
 
 test "a study runs by itself, and neither it nor a kept policy touches the route's file" {
-  run_as_written()
-  Env.arguments = ["route.json"]
-  hers = route_file.to_json(route.sample()) + "\n"  // A save would drop the blank line.
-  io.save("route.json", hers)
-  Stdin.after(1s, "6d1\rHkall\r")
-  Stdin.after(3s, "q")
-  expect main() == 0 and Stdout.out.contains("-4:25")
-  expect io.read_text("route.json") == hers
+  expect run_without_saving("6d1\rHkall\r", "q") == 0 and Stdout.out.contains("-4:25")
 }
 
 test "x in the service leaves the file as it was written" {
-  run_as_written()
-  Env.arguments = ["route.json"]
-  hers = route_file.to_json(route.sample()) + "\n"  // A save would drop the blank line.
-  io.save("route.json", hers)
-  Stdin.after(1s, "4{"\x1b[C".repeat(4)}x")
-  Stdin.after(3s, "q")
-  expect main() == 0 and io.read_text("route.json") == hers
+  expect run_without_saving("4{right.repeat(4)}x", "q") == 0
 }
 
 test "Ctrl-Z suspends the program, except at the question" {
@@ -129,20 +127,11 @@ test "Ctrl-Z suspends the program, except at the question" {
 }
 
 test "a clear is saved within half a second, and its undoing survives Ctrl-C at the question" {
-  run_as_written()
   sim.set_max_delay(0ms)  // This times the program's wait, and not the disk.
-  Env.arguments = ["route.json"]
   Stdin.after(1010ms, "H4cy")
   Stdin.after(3s, "uc\x03")
-  (code, saved) = tasks.all(
-    () => main(),
-    () => {
-      _ = tasks.sleep(1510ms)
-      RouteFile.open("route.json").saved.stops.map(stop => "{stop.name}")
-    },
-  )
-
-  expect saved == ["Stop 1", "Stop 2"]
+  (code, saved) = run_with_outsider(1510ms, () => RouteFile.open("route.json").saved)
+  expect saved.stops.map(stop => "{stop.name}") == ["Stop 1", "Stop 2"]
   expect code == 130 and RouteFile.open("route.json").saved == route.sample()
 }
 
@@ -158,19 +147,10 @@ test "a route that can't be saved is reported, and printed at the end" {
 }
 
 test "an edit doesn't overwrite what was put in the file meanwhile" {
-  run_as_written()
-  Env.arguments = ["route.json"]
   theirs = route_file.to_json(route.sample()).replace("Station", "Quay")
   Stdin.after(2s, rename)
   Stdin.after(4s, "q")
-  (code, _) = tasks.all(
-    () => main(),
-    () => {
-      _ = tasks.sleep(1s)
-      io.save("route.json", theirs)
-    },
-  )
-
+  (code, _) = run_with_outsider(1s, () => io.save("route.json", theirs))
   expect io.read_text("route.json") == theirs and code == 1
   expect Stdout.out.contains("Not saved") and Stdout.out.contains(`"name": "Ferry"`)
 }
@@ -190,7 +170,7 @@ test "a file that isn't a valid route is refused, and left alone" {
   expect io.read_text("route.json") == text
 }
 
-const set_riders_to_77 = "4\x1b[C\r77\r"
+const set_riders_to_77 = "4{right}\r77\r"
 
 fn sample_with(riders: route.PerHour) -> Route {
   var edited = route.sample()
@@ -200,20 +180,10 @@ fn sample_with(riders: route.PerHour) -> Route {
 
 // Types these keys, does something outside the program once they're saved, and then quits.
 fn run_with_change<E>(keys: Str, quit: Str, change: fn() fails E) -> u8 {
-  run_as_written()
   sim.set_max_delay(10ms)  // The steps are a second apart, and have to come in order.
-  Env.arguments = ["route.json"]
   Stdin.after(1s, keys)
   Stdin.after(4s, quit)
-  (code, _) = tasks.all(
-    () => main(),
-    () => {
-      _ = tasks.sleep(3s)
-      change()
-    },
-  )
-
-  code
+  run_with_outsider(3s, () => change()).0
 }
 
 fn has_printed_a_route() -> Bool { Stdout.out.contains(`"stops"`) }
@@ -305,7 +275,7 @@ test "whatever happens to the file, quitting leaves an edited route in it or pri
   (quit, usual_code) = each(("q", 0), ("\x03", 130))
 
   // The fake doesn't wake a read that's under way for new keys, so they're all queued first.
-  Stdin.after(100ms, " 4\x1b[C")
+  Stdin.after(100ms, " 4{right}")
   all_steps = [Step.wait][..] + steps
   var time = 1ms
   for step in all_steps {
