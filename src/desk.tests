@@ -1,6 +1,7 @@
 import extra/term_ui as ui
 import extra/tui { Frame }
 import ./app { App, ticks_per_second }
+import ./fields { ServiceField }
 import ./route { Route, sample }
 import ./view
 
@@ -42,6 +43,11 @@ pub const page_down = "\x1b[6~"
 // The keys that move the length of a hold's steps up or down by this many notches.
 pub fn move_step(notches: Int) -> Text {
   "w{down.repeat(3)}{(if notches < 0 { left } else { right }).repeat(notches.abs())}w"
+}
+
+// The keys that type a number into one of the service's fields, from the first of them.
+pub fn set_service(field: ServiceField, number: Int) -> Text {
+  "4{right.repeat(4)}{down.repeat(Int(field))}\r{number}\r{up.repeat(Int(field))}1"
 }
 
 pub fn Desk.finish_day(edit self) {

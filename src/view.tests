@@ -1,10 +1,9 @@
 import clock { FakeClock }
-import ./desk { Desk, down, left, move_step, right, squeezed, up }
-import ./fields { ServiceField }
+import ./desk { Desk, down, left, move_step, right, set_service, up }
 import ./helpers { long_route, quiet_route }
+import ./person { losses, people_of }
 import ./policy { Policy }
 import ./route { Stop, sample }
-import ./trip { Trip }
 
 // Each reading of the clock takes a millisecond, so that the study's work in a frame comes to an
 // end.
@@ -109,116 +108,6 @@ test "t turns buses at the selected stop, unless it's the end of the line" {
   expect desk.app.policy().marks.count(marks => marks.turns) == 10
 }
 
-fn mean(seconds: [Int]) -> Int {
-  (F64(seconds.sum()) / F64(seconds.size)).round().to_int() else panic("there's nothing to average")
-}
-
-test "the comparison shows the times of the people who began at each stop" {
-  var desk = Desk.new()
-  desk.press("2")
-  expect desk.screen().contains("Nobody's trip has changed yet")
-  desk.press("h{right}{right}{right}s{right}t")
-  desk.finish_day()
-
-  // Library is where buses turn, so people from other stops wait there too.
-  yours = desk.app.experiment.yours.trips.filter(trip => trip.rider.origin == 4)
-  alone = desk.app.experiment.baseline.trips.filter(trip => trip.rider.origin == 4)
-  now = desk.app.experiment.now()
-  waits = [alone, yours].map(trips => mean(trips.map(trip => trip.waiting_time(now))))
-  rides = [alone, yours].map(trips => mean(trips.map(trip => trip.riding_time(now))))
-  later = List.filled_by(yours.size, index => yours[index].since - alone[index].since)
-  expect desk.row("Library")[..11] == [
-    "Library",
-    "T",
-    "{yours.size}",
-    look.span(waits[0]),
-    look.span(waits[1]),
-    look.change(waits[1] - waits[0]),
-    look.span(rides[0]),
-    look.span(rides[1]),
-    look.change(rides[1] - rides[0]),
-    "{later.count(seconds => seconds < 0)}",
-    "{later.count(seconds => seconds > 0)}",
-  ]
-}
-
-// Presses these keys, runs the day, and reads the comparison's Everyone row and its last line:
-// riders | wait alone, yours | ride alone, yours | better, worse, by | left behind alone, yours |
-// put off.
-fn figures_after(keys: Str) -> Text {
-  var desk = Desk.new()
-  desk.press(keys)
-  desk.finish_day()
-  desk.press("2")
-  expect desk.screen().contains("all arrived")
-  row = desk.row("Everyone")
-  last = desk.row("Left behind:")
-  "{row[1]} | {row[2]} {row[3]} | {row[5]} {row[6]} | {row[8..].join(" ")} | {last[2]} {last[4]} | {last[11].trim_suffix(".")}"
-}
-
-const turn_at_library = "{right.repeat(4)}t"
-
-test "the figures for a turn at Library, on three days" {
-  expect figures_after(turn_at_library)
-    == "3906 | 7:25 5:54 | 11:19 11:43 | 1890 1382 8:13 | 301 853 | 321"
-  expect figures_after("{turn_at_library}n")
-    == "3900 | 8:11 5:51 | 11:11 11:36 | 2014 1291 6:48 | 15 834 | 328"
-  expect figures_after("{turn_at_library}nn")
-    == "3795 | 7:48 6:43 | 11:19 11:39 | 2331 940 7:14 | 0 1061 | 207"
-}
-
-test "the figures for turns at Market and Library, with a turning gap of 1:30" {
-  expect figures_after("{turn_at_library}{left}tw{down}{down}{right.repeat(3)}w")
-    == "3906 | 7:25 5:17 | 11:19 11:50 | 2248 1032 7:35 | 301 1176 | 373"
-}
-
-test "the figures for turning everywhere, and holding at Station" {
-  expect figures_after("T{right}{right}h")
-    == "3906 | 7:25 3:08 | 11:19 12:24 | 2266 1314 2:52 | 301 510 | 524"
-}
-
-// The keys that type a number into one of the service's fields, from the first of them.
-fn set_service(field: ServiceField, number: Int) -> Text {
-  "4{right.repeat(4)}{down.repeat(Int(field))}\r{number}\r{up.repeat(Int(field))}1"
-}
-
-test "the figures for turns at Station and Town Hall, which take 3 minutes" {
-  expect figures_after("{set_service(:turn, 180)}{right.repeat(2)}t{right.repeat(7)}t")
-    == "3906 | 7:25 5:36 | 11:19 12:00 | 2337 863 9:00 | 301 1079 | 255"
-}
-
-test "the figures for turns everywhere, which take 3 minutes, and holding at College" {
-  expect figures_after("{set_service(:turn, 180)}T{right.repeat(8)}h")
-    == "3906 | 7:25 3:16 | 11:19 12:24 | 2410 1368 3:28 | 301 651 | 478"
-}
-
-test "the figures for turns that take more than a lap" {
-  expect figures_after("{set_service(:turn, 1100)}T")
-    == "3906 | 7:25 5:05 | 11:19 12:25 | 1811 1632 4:56 | 301 1010 | 493"
-}
-
-test "the figures for a day on which a crossing bus is rightly close behind" {
-  expect figures_after("{set_service(:turn, 240)}T")
-    == "3906 | 7:25 4:04 | 11:19 12:25 | 2081 1404 4:03 | 301 854 | 613"
-}
-
-test "the figures for a day on which a bus that's about to cross is rightly close behind" {
-  service = set_service(:turn, 20) + set_service(:alight, 5)
-  expect figures_after("{service}Tw{down}{down}{left.repeat(4)}w")
-    == "3906 | 12:16 9:53 | 15:02 16:24 | 1905 1491 11:32 | 879 1781 | 406"
-}
-
-test "the figures for days without a turn" {
-  expect figures_after("H") == "3906 | 7:25 1:50 | 11:19 12:28 | 2592 1283 2:13 | 301 14 | 0"
-  expect figures_after("S") == "3906 | 7:25 8:03 | 11:19 11:17 | 1364 2260 2:16 | 301 1317 | 0"
-}
-
-test "the figures for steps of 0:30 at Depot and Harbor, with skipping and a turn" {
-  points = "hS{turn_at_library}{right.repeat(2)}h"
-  expect figures_after("{points}w{right.repeat(33)}w{move_step(3)}n")
-    .starts_with("3900 | 8:11 2:10 | 11:11 11:31 | 2924 883 2:02 | 15 393 |")
-}
-
 // Day 7 of a route with hardly any riders, with a hold at its first stop. Bus A gets there now.
 fn quiet_desk(notches: Int) -> Desk {
   var desk = Desk.new(quiet_route(1))
@@ -242,7 +131,7 @@ test "on a quiet route, a longer step makes a longer hold" {
   expect (gaps.ahead, gaps.behind) == (269, 331)
   expect desk.departure() == 1800 + held
   desk.finish_day()
-  expect losses(desk.people()) == [loss, loss]
+  expect losses(people_of(desk)) == [loss, loss]
 }
 
 type StepNotches = Int where 0 <= it <= 30
@@ -272,152 +161,6 @@ test "ten seconds into a step, she can clear the holding point or shorten the st
   (keys, leaves) = each((copy "h", 1810), (move_step(-1), 1850), (copy "hh", 1860))
   desk.press(" {keys} ")
   expect desk.departure() == leaves
-}
-
-test "everyone whom the comparison calls worse off is listed, with what happened to them" {
-  var desk = Desk.new()
-  desk.press("3")
-  expect desk.screen().contains("0 people from Depot worse off")
-  desk.press("h{right}{right}{right}s{right}t{left}2")
-  desk.finish_day()
-  worse = desk.row("Market")[10]
-  desk.press("3")
-  screen = desk.screen()
-  expect screen.contains("{worse} people from Market worse off")
-  expect screen.contains("left behind") and screen.contains("put off") and screen.contains("held ")
-}
-
-// One person's trip in each copy.
-data Person { yours: Trip, alone: Trip, now: Size }
-
-fn Desk.people(self) -> List<Person> {
-  experiment = @app.experiment
-  List.filled_by(experiment.yours.trips.size, index => Person {
-    yours: experiment.yours.trips[index],
-    alone: experiment.baseline.trips[index],
-    now: experiment.now(),
-  })
-}
-
-// How much later they arrive with the policy. This doesn't ask the comparison.
-fn Person.delay(self) -> Int {
-  ends = [@yours, @alone].map(trip => if trip.place is :arrived { trip.since } else { @now })
-  ends[0] - ends[1]
-}
-
-// Holds at Depot, skips at Market and turns at Library, until 1h40 or the end of the day.
-fn desk_with_every_measure(is_finished: Bool) -> Desk {
-  var desk = Desk.new()
-  desk.press("h{right.repeat(3)}s{right}t{left.repeat(4)}+++")
-  if is_finished { desk.finish_day() } else { desk.watch(20) }
-  desk
-}
-
-fn gains(people: [Person]) -> List<Int> {
-  people.map(person => -person.delay()).filter(seconds => seconds > 0)
-}
-
-fn losses(people: [Person]) -> List<Int> {
-  people.map(person => person.delay()).filter(seconds => seconds > 0)
-}
-
-// The average without the policy, the average with it, and the change.
-fn averages(people: [Person], time_of: fn(Trip, Size) -> Int) -> List<Text> {
-  alone = mean(people.map(person => time_of(person.alone, person.now)))
-  yours = mean(people.map(person => time_of(person.yours, person.now)))
-  [look.span(alone), look.span(yours), look.change(yours - alone)]
-}
-
-test "every figure for a stop, and for everyone, follows from those people's trips" {
-  var desk = desk_with_every_measure(each(false, true))
-  everyone = desk.people()
-  var groups = Map<Text, List<Person>>()
-  for stop, details in sample().stops {
-    groups[details.name] = everyone.filter(person => person.yours.rider.origin == stop)
-  }
-
-  groups["Everyone"] = everyone
-  for name, people in groups {
-    waits = averages(people, (trip, now) => trip.waiting_time(now))
-    rides = averages(people, (trip, now) => trip.riding_time(now))
-    sides = "{gains(people).size} {losses(people).size} {look.span(mean(losses(people)))}"
-    desk.press("2")
-    expect desk.row(name).last_items(10).join(" ")
-      == "{people.size} {waits.join(" ")} {rides.join(" ")} {sides}"
-    desk.press("1")
-    expect desk.screen().contains("{name} wait {waits[2]} ride {rides[2]}")
-    desk.press(right)
-  }
-}
-
-test "the comparison's sentences and its bar give each side its own figures" {
-  var desk = desk_with_every_measure(each(false, true))
-  desk.press("2")
-  people = desk.people()
-  bar = desk.row("█")[0]
-  (word, changes, small, large) =
-    each(("better", gains(people), "▒", "█"), ("worse", losses(people), "░", "▓"))
-  large_count = changes.count(seconds => seconds >= 5 * 60)
-  average = look.span(mean(changes))
-  expect desk.screen()
-    .lines()
-    .has(
-      "{changes.size} {word} off, by {average} on average, and {large_count} of them by 5 minutes or more."
-    )
-
-  // Each band is less than a cell from its share of the 80.
-  for (glyph, count) in [(large, large_count), (small, changes.size - large_count)] {
-    expect (bar.count(glyph) * people.size - 80 * count).abs() < people.size
-  }
-}
-
-test "the last line counts the people left behind so far in each copy" {
-  var desk = desk_with_every_measure(each(false, true))
-  desk.press("2")
-  people = desk.people()
-  alone = people.count(person => person.alone.was_left_behind)
-  yours = people.count(person => person.yours.was_left_behind)
-  put_off = people.count(person => person.yours.was_put_off)
-  expect desk.line("Left behind")
-    == "Left behind: {alone} alone, {yours} with your policy. Put off early: {put_off}."
-}
-
-// The words of their row in the list of those who are worse off.
-fn Person.listing(self) -> Text {
-  events: [(Bool, Text); 5] = [
-    (@yours.place is :waiting_at(_), "still waiting"),
-    (@yours.place is :on_bus(_), "still riding"),
-    (@yours.was_left_behind, "left behind"),
-    (@yours.was_put_off, "put off"),
-    (@yours.seconds_held > 0, "held {look.span(@yours.seconds_held)}"),
-  ]
-
-  story = events.filter(event => event.0).map(event => event.1).join(", ")
-  cells: List<Text> = [
-    look.clock(@yours.rider.appeared),
-    sample().stops[@yours.rider.destination].name,
-    look.change(@yours.waiting_time(@now) - @alone.waiting_time(@now)),
-    look.change(@yours.riding_time(@now) - @alone.riding_time(@now)),
-    "+{look.span(@delay())}",
-    if story.is_empty() { "the buses ran differently" } else { story },
-  ]
-
-  cells.join(" ")
-}
-
-test "each stop's list has a true row for everyone who is worse off, with the worst first" {
-  var desk = desk_with_every_measure(each(false, true))
-  losers = desk.people().filter(person => person.delay() > 0).sorted_by(person => -person.delay())
-  desk.press("3")
-  desk.session.resize((100, 260))  // Every list fits in this without scrolling.
-  for stop, details in sample().stops {
-    expected = losers.filter(person => person.yours.rider.origin == stop)
-    screen = desk.screen()
-    lines = screen.lines().filter(line => not line.is_blank())
-    expect lines[1] == "{expected.size} people from {details.name} worse off"
-    expect lines[3..lines.size - 2].map(squeezed) == expected.map(person => person.listing())
-    desk.press(right)
-  }
 }
 
 test "w adjusts the thresholds, which stay in range" {
