@@ -1,5 +1,6 @@
 import ./desk { Desk, left, right, squeezed }
-import ./helpers { hexagon }
+import ./helpers { hexagon, long_route }
+import ./policy { Measure }
 import ./route { BusCount, PerHour, Route, Service, Stop, new_stop }
 
 // Bus A loses a minute at stop 0, and bus B is held at stop 4 from time 100.
@@ -31,6 +32,59 @@ test "a loop shows its buses and their loads, the queues, and the gaps of a bus 
     "                      ⡄2",
     "                    Stop 5                Stop 4",
   ]
+}
+
+// Watches until the policy has a bus do this.
+fn Desk.watch_for(edit self, measure: Measure) {
+  while not @app.experiment.yours.buses.any(bus => bus.measure() == measure) {
+    expect @app.is_running()
+    @watch(1)
+  }
+}
+
+test "the buses bunch while she watches, unless she holds them" {
+  var desk = Desk.new()
+  expect not desk.screen().contains("at once")
+  desk.press("H+++")
+  desk.watch(24)
+  screen = desk.screen()
+  (yours, some(baseline)) = screen.cut_text("Left alone") else panic("both copies are shown")
+  expect baseline.contains("buses at once") and not yours.contains("at once")
+}
+
+test "a hold is announced" {
+  var desk = Desk.new()
+  desk.press("H")
+  desk.watch_for(:hold)
+  expect desk.screen().contains("held at") and desk.screen().contains("‖")
+}
+
+test "s lets crowded buses skip the selected stop" {
+  var desk = Desk.new()
+  desk.press("{right}{right}{right}s++")
+  desk.watch_for(:skip)
+  expect desk.screen().contains("skipped pickups at Market")
+}
+
+test "t turns buses at the selected stop, unless it's the end of the line" {
+  var desk = Desk.new()
+  desk.press("t")
+  expect desk.screen().contains("end of the line") and not desk.app.policy().marks[0].turns
+  desk.press("{right.repeat(4)}t+")
+  desk.watch_for(:turn)
+  expect desk.screen().contains("↕")
+  desk.press("T")
+  expect desk.app.policy().marks.count(marks => marks.turns) == 10
+}
+
+test "on a long route, the ends and the selected stop are still named" {
+  var desk = Desk.new(long_route(60))
+  desk.press(right.repeat(17))
+  screen = desk.screen()
+  expect screen.contains("Street 0")
+    and screen.contains("Street 17")
+    and screen.contains("Street 30")
+  expect not screen.contains("…")
 }
 
 // Day 1 of a route with a bus for every four stops, paused after this many minutes.
