@@ -54,6 +54,22 @@ test "Days opens at the worst day of the policy that takes a dropped one's place
   expect desk.app.screen is :loops and desk.app.day == 4
 }
 
+test "Days opens at its worst day after an edit, though its days finish while it isn't showing" {
+  set_time_limit(120s)
+  var desk = Desk.new()
+  desk.press("h6vv")
+  desk.finish_study()
+  desk.press(end)
+  expect desk.selected_row().starts_with("10 ")
+  desk.press("v4\rQuay\r6")
+  desk.finish_study()
+  desk.press("vv")
+  expect desk.selected_row() == desk.top_row()
+  expect desk.top_row().starts_with("4 ") and desk.top_row().words().get(4) == "+3:09"
+  desk.press("\r")
+  expect desk.app.screen is :loops and desk.app.day == 4
+}
+
 // Both lists scroll in this window, and there are two kept policies.
 fn desk_with_short_lists() -> Desk {
   var desk = Desk.new(hexagon(3, 40))

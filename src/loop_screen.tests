@@ -77,6 +77,47 @@ test "t turns buses at the selected stop, unless it's the end of the line" {
   expect desk.app.policy().marks.count(marks => marks.turns) == 10
 }
 
+test "a turn is announced over the top loop alone" {
+  var desk = Desk.new()
+  desk.press("{right.repeat(4)}t--")
+  for (time, news) in [
+    (2170, "F putting everyone off at Library"),
+    (2220, "F turning early, to College"),
+  ] {
+    while desk.app.experiment.now() < time { desk.app.tick() }
+    bottom = desk.line("Left alone")
+    expect desk.line("With your policy").ends_with(news)
+    expect not bottom.contains("putting") and not bottom.contains("turning")
+  }
+}
+
+test "the loops need 22 rows" {
+  var desk = Desk.new()
+  (rows, drawn) = each((22, 2), (21, 0))
+  desk.session.resize((80, rows))
+  expect desk.screen().count("╭") == drawn
+  expect desk.screen().count("The window is too small for the loop.") == 2 - drawn
+}
+
+test "only the top loop names the selected stop, and the buses' letters start again after Z" {
+  var route = long_route(60)
+  for edit stop in route.stops { stop.riders_per_hour = 40 }
+  route.service.buses = 28
+  var desk = Desk.new(route)
+  desk.press(right.repeat(17))
+  screen = desk.screen()
+  (top, some(rest)) = screen.cut_text("Left alone") else panic("both copies are shown")
+  bottom = rest.lines()[1..10].join("\n")
+  expect top.contains("Street 17") and not bottom.contains("Street 17")
+  expect ui.highlighted_text(desk.frame()).count("Street 17") == 1
+  for drawing in [top, bottom[..]] {
+    expect drawing.contains("Street 0") and drawing.contains("Street 30")
+    for letter in "ABCDEFGHIJKLMNOPQRSTUVWXYZ".chars {
+      expect drawing.count("{letter}  0") == if letter is 'A' | 'B' { 2 } else { 1 }
+    }
+  }
+}
+
 test "on a long route, the ends and the selected stop are still named" {
   var desk = Desk.new(long_route(60))
   desk.press(right.repeat(17))

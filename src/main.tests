@@ -6,7 +6,8 @@ import sockets { FakeSignals }
 import system { FakeDisk, FakeEnv, FakeLog, FakeStdin, FakeStdout }
 import tasks
 import unix { FakeTerminal }
-import ./desk { right }
+import extra/tui
+import ./desk { right, squeezed }
 import ./route { Route }
 
 with Env = FakeEnv.new(),
@@ -48,6 +49,13 @@ test "it says so if there's no terminal" {
 const rename = "4\rFerry\r"
 
 fn first_saved_stop() -> Text { RouteFile.open("route.json").saved.stops[0].name }
+
+// What the terminal was showing when the program put it back.
+fn last_screen() -> Text {
+  var pane = tui.Pane.new(80, 24, 0)
+  _ = pane.push(Stdout.out.cut_bytes("\x1b[?1049l").0)
+  pane.frame(0).text()
+}
 
 // Runs the program on route.json, and does something outside it after this long.
 fn run_with_outsider<T, E>(delay: Duration, act: fn() -> T fails E) -> (u8, T) {
@@ -115,6 +123,27 @@ test "a study runs by itself, and neither it nor a kept policy touches the route
 
 test "x in the service leaves the file as it was written" {
   expect run_without_saving("4{right.repeat(4)}x", "q") == 0
+}
+
+test "a file may leave out some or all of the service, and is still left as it was written" {
+  run_as_written()
+  stops = """
+    [\{"name": "Depot", "riders_per_hour": 60, "draw": 1, "seconds_to_next": 240},
+     \{"name": "Station", "riders_per_hour": 300, "draw": 3, "seconds_to_next": 180},
+     \{"name": "Harbor", "riders_per_hour": 120, "draw": 2, "seconds_to_next": 300}]
+    """
+  (service, everyone) = each(
+    (`, "service": {"buses": 3}`, "Everyone 1416 5:17 2:00 -3:17 6:34 6:50 +0:16 916 476 1:37"),
+    ("", "Everyone 1416 3:11 0:56 -2:15 6:05 6:13 +0:08 989 341 0:47"),
+  )
+
+  hers = `{"stops": ` + stops + service + "}"
+  io.save("route.json", hers)
+  Env.arguments = ["route.json"]
+  Stdin.after(1s, "Hr+++2")
+  Stdin.after(5s, "q")
+  expect main() == 0 and io.read_text("route.json") == hers
+  expect last_screen().lines().any(line => squeezed(line) == everyone)
 }
 
 test "Ctrl-Z suspends the program, except at the question" {

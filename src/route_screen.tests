@@ -27,6 +27,26 @@ test "a number that's out of range is asked for again" {
   expect desk.row("Depot")[..4] == ["Depot", "5", "2", "100"]
 }
 
+test "an edit starts the same day again, under one policy from its start" {
+  var desk = Desk.new()
+  desk.press("nn=")
+  desk.watch(4)
+  desk.press("H")
+  expect desk.line("1 Loops").ends_with(" 300×") and desk.screen().contains("changed at")
+  desk.press("4{up}\r")
+  expect desk.screen().contains("╭ Oak Road ─")
+  desk.press("\x1b")
+  desk.press("{right.repeat(4)}{up}\r")
+  expect desk.screen().contains("╭ Hours in the day ─")
+  desk.press("1\r")
+  expect desk.line("1 Loops").contains("Day 3 0h00")
+  desk.press("2")
+  expect not desk.screen().contains("changed at")
+  desk.finish_day()
+  expect desk.line("1 Loops").ends_with("1h26 all arrived")
+  expect desk.line("Everyone") == "Everyone 1236 3:21 1:45 -1:36 11:01 11:57 +0:56 608 601 2:00"
+}
+
 test "marks stay with their stops, and an undo brings both back" {
   var desk = Desk.new()
   desk.press("h{right}{right}s{left}{left}4x")

@@ -105,6 +105,15 @@ test "no keys or window size can break a screen" (actions: List<Action>) {
   }
 }
 
+test "the top line says when the last riders are on their way, and when all have arrived" {
+  var desk = Desk.new()
+  desk.press("+++")
+  desk.watch(37)
+  expect desk.line("1 Loops").ends_with("3h05 last riders")
+  desk.finish_day()
+  expect desk.line("1 Loops").ends_with("3h33 all arrived")
+}
+
 test "the top line fits, even late in a long day with a high number" {
   var desk = Desk.new()
   (hours, status) = each((3, "Day 200  3h00  all arrived"), (24, "Day 200 24h00 all arrived"))
