@@ -1,12 +1,12 @@
 // The state of the interface, and what the planner can do to it. It knows nothing about the screen.
-part editing, studying
+part asking, editing, studying
 
 import unicode
 import ./experiment { Experiment }
 import ./fields { Field, StopField }
 import ./policy { Measure, Policy, Threshold }
 import ./route { Route, StopChange, min_stops, new_stop }
-import ./study { DayCount, LostTurn, Refusal, Study, current_row }
+import ./study { DayCount, LostTurn, Refusal, Study, current_row, max_days }
 
 pub const ticks_per_second = 20
 
@@ -25,10 +25,8 @@ pub table Screen | title: Str  | key: Char {
 pub type Dialog =
   | help
   | thresholds(selected: Threshold)
-  | entry(Entry)
+  | reply(Reply)
   | confirm_clear
-  | day_count(Answer)
-  | name(Answer)
   | confirm_watch(Choice)
 
 pub type App {

@@ -116,15 +116,15 @@ fn take_step(edit app: App, edit model: Model, step: StudyStep, number: Int) {
   match step {
     :mark(_, measure) => app.toggle(measure)
     :adjust(threshold) => app.adjust(threshold, 1)
-    :keep => app.keep("{number}")
+    :keep => app.submit(:policy_name, "{number}")
     :drop(_) => app.drop_selected()
     :watch(_) => app.watch(Choice { row, day: 2 })
     :add_stop(_) => app.add_stop()
     :remove_stop(_) => app.remove_stop()
     :clear => app.clear_route()
-    :edit_field => app.submit(Entry { field: :of_stop(stop, :drive), typed: "{101 + number}" })
+    :edit_field => app.submit(:field(:of_stop(stop, :drive), false), "{101 + number}")
     :undo => app.undo()
-    :days(count) => app.submit_day_count("{count}")
+    :days(count) => app.submit(:day_count, "{count}")
     :work(seconds) => app.study_for(2500 + Int(seconds))
   }
 

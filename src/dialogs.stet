@@ -1,10 +1,10 @@
 // The boxes that open over a screen.
 import extra/term_ui as ui
-import ./app { Answer, App, Choice, Entry }
+import ./app { App, Choice, Question, Reply }
 import ./fields
 import ./look { hints }
 import ./policy { Threshold }
-import ./study { max_name_length }
+import ./study { max_days, max_name_length }
 
 const help_text = """
   A late bus finds more people, loads for longer and falls further behind.
@@ -33,10 +33,8 @@ pub fn show(edit app: App) {
   match dialog {
     :help => help(edit app)
     :thresholds(selected) => thresholds(edit app, selected)
-    :entry(entry) => field_entry(edit app, entry)
+    :reply(reply) => reply_box(edit app, reply)
     :confirm_clear => confirm_clear(edit app)
-    :day_count(answer) => day_count(edit app, answer)
-    :name(answer) => policy_name(edit app, answer)
     :confirm_watch(choice) => confirm_watch(edit app, choice)
   }
 }
@@ -64,52 +62,43 @@ fn thresholds(edit app: App, selected: Threshold) {
   })
 }
 
-fn field_entry(edit app: App, take entry: Entry) {
-  (title, prompt) = match entry.field {
-    :of_stop(stop, field) => ("{app.route().stops[stop].name}", field.prompt)
-    :of_service(field) => ("{field.title}", field.prompt)
+// The words of a question's box. `present` shows in its line until she types, and `escape` is what
+// Esc is said to do.
+data Wording { title: Text, prompt: Text, present: Text = "", escape: Text = "cancel" }
+
+fn wording(app: App, question: Question) -> Wording {
+  match question {
+    :field(field, _) => {
+      (title, prompt) = match field {
+        :of_stop(stop, which) => ("{app.route().stops[stop].name}", which.prompt)
+        :of_service(which) => ("{which.title}", which.prompt)
+      }
+
+      Wording { title, prompt, present: fields.shown(app.route(), field), escape: "close" }
+    }
+    :day_count => Wording {
+      title: "Days to study",
+      prompt: "How many days, from 1 to {max_days}",
+      present: "{app.study.day_count}",
+    }
+    :policy_name => Wording {
+      title: "Keep the current policy",
+      prompt: "A name of 1 to {max_name_length} characters",
+    }
   }
-
-  ui.dialog("entry {entry.field}", title, width: :fixed(58), () => {
-    ui.label(prompt)
-    is_submitted =
-      ui.text_input("value", edit entry.typed, placeholder: fields.shown(app.route(), entry.field))
-    ui.label(
-      if entry.was_refused { "That isn't a whole number in the range." } else { "" },
-      style: look.alarm,
-    )
-    hints([("enter", "accept"), ("esc", "close")])
-    app.dialog = :entry(entry)
-    if is_submitted { app.submit(entry) }
-    if ui.is_pressed(:escape) { app.dialog = none }
-  })
 }
 
-fn day_count(edit app: App, take answer: Answer) {
-  ui.dialog("day count", "Days to study", width: :fixed(58), () => {
-    is_submitted = ask("How many days, from 1 to 200", edit answer, "{app.study.day_count}")
-    app.dialog = :day_count(answer)
-    if is_submitted { app.submit_day_count(answer.typed) }
+fn reply_box(edit app: App, take reply: Reply) {
+  words = wording(app, reply.question)
+  ui.dialog("reply {reply.question}", words.title, width: :fixed(58), () => {
+    ui.label(words.prompt)
+    is_submitted = ui.text_input("typed", edit reply.typed, placeholder: words.present)
+    ui.label(reply.refusal, style: look.alarm)
+    hints([("enter", "accept"), ("esc", words.escape)])
+    app.dialog = :reply(reply)
+    if is_submitted { app.submit(reply.question, reply.typed) }
     if ui.is_pressed(:escape) { app.dialog = none }
   })
-}
-
-fn policy_name(edit app: App, take answer: Answer) {
-  ui.dialog("name", "Keep the current policy", width: :fixed(58), () => {
-    is_submitted = ask("A name of 1 to {max_name_length} characters", edit answer)
-    app.dialog = :name(answer)
-    if is_submitted { app.keep(answer.typed) }
-    if ui.is_pressed(:escape) { app.dialog = none }
-  })
-}
-
-// Returns true when she presses Enter.
-fn ask(prompt: Str, edit answer: Answer, placeholder: Str = "") -> Bool {
-  ui.label(prompt)
-  is_submitted = ui.text_input("answer", edit answer.typed, placeholder)
-  ui.label(answer.refusal, style: look.alarm)
-  hints([("enter", "accept"), ("esc", "cancel")])
-  is_submitted
 }
 
 fn confirm_clear(edit app: App) {

@@ -2,34 +2,25 @@
 // from the start.
 part of app
 
-// A field that's being typed in. For a new stop, each field leads on to the next.
-pub data Entry {
-  field: Field,
-  typed: Text = "",
-  is_new_stop: Bool = false,
-  was_refused: Bool = false,
-}
-
 // The route before an edit, and what the edit did to the stops, unless it only changed a field.
 pub data Earlier { route: Route, change: StopChange? }
 
-// An empty entry keeps the field as it is.
-pub fn App.submit(edit self, entry: Entry) {
-  text = unicode.trim(entry.typed)
+// An empty reply keeps the field as it is.
+fn App.set_field(edit self, field: Field, is_new_stop: Bool, typed: Str) {
+  text = unicode.trim(typed)
   if not text.is_empty() {
-    changed = fields.written(@route(), entry.field, text) else {
-      @dialog = :entry(Entry { ..entry, typed: "", was_refused: true })
-      return
-    }
+    changed = fields.written(@route(), field, text) else return @ask(
+      :field(field, is_new_stop),
+      refusal: "That isn't a whole number in the range.",
+    )
 
     if changed != @route() { @change_route(changed, none) }
   }
 
-  @dialog = none
-  if entry.is_new_stop
-      and entry.field is :of_stop(stop, field)
-      and StopField.all.get(Int(field) + 1) is some(next) {
-    @dialog = :entry(Entry { field: :of_stop(stop, next), is_new_stop: true })
+  if is_new_stop
+      and field is :of_stop(stop, answered)
+      and StopField.all.get(Int(answered) + 1) is some(next) {
+    @ask(:field(:of_stop(stop, next), is_new_stop: true))
   }
 }
 
@@ -42,7 +33,7 @@ pub fn App.add_stop(edit self) {
   changed.stops.insert(at, new_stop("Stop {changed.stops.size + 1}"))
   @change_route(changed, :added(at))
   @select_stop(at)
-  @dialog = :entry(Entry { field: :of_stop(at, :label), is_new_stop: true })
+  @ask(:field(:of_stop(at, :label), is_new_stop: true))
 }
 
 pub fn App.remove_stop(edit self) {

@@ -1,7 +1,7 @@
 // Where the planner enters the stops, their demand and the service.
 import extra/term_ui as ui
 import extra/tui { Run, Style }
-import ./app { App, Entry }
+import ./app { App }
 import ./fields { Field, ServiceField, StopField }
 import ./look { hints }
 
@@ -39,7 +39,7 @@ fn keys(edit app: App) {
   if ui.is_pressed(:right) { app.route_column = min(app.route_column + 1, service_column) }
   if ui.is_pressed(:up) { move_down(edit app, -1) }
   if ui.is_pressed(:down) { move_down(edit app, 1) }
-  if ui.is_pressed(:enter) { app.dialog = :entry(Entry { field: selected_field(app) }) }
+  if ui.is_pressed(:enter) { app.ask(:field(selected_field(app), is_new_stop: false)) }
   if ui.is_pressed(:char('a')) { app.add_stop() }
   if ui.is_pressed(:char('x')) { remove_stop(edit app) }
   if ui.is_pressed(:char('c')) { app.dialog = :confirm_clear }

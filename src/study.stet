@@ -7,10 +7,11 @@ import ./policy { Marks, Policy }
 import ./route { Route, StopChange }
 import ./trial { Trial }
 
-pub type DayCount = Int where 1 <= it <= 200
-
+pub const max_days = 200
 pub const max_kept = 8
 pub const max_name_length = 12
+
+pub type DayCount = Int where 1 <= it <= max_days
 
 // The policy that the live day runs. The kept ones follow it, oldest first.
 pub const current_row: Size = 0

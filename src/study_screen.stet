@@ -1,7 +1,7 @@
 // The policies side by side, over many days.
 import extra/term_ui as ui
 import extra/tui { Run, Style }
-import ./app { App, Answer }
+import ./app { App }
 import ./compare_screen
 import ./comparison { Tally, large_change }
 import ./figures
@@ -59,7 +59,7 @@ pub fn show(edit app: App) {
   })
 
   if ui.is_pressed(:char('v')) { app.next_study_view() }
-  if ui.is_pressed(:char('d')) { app.dialog = :day_count(Answer {}) }
+  if ui.is_pressed(:char('d')) { app.ask(:day_count) }
   if ui.is_pressed(:char('k')) { app.ask_for_name() }
 }
 

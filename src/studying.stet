@@ -3,9 +3,6 @@ part of app
 
 pub type StudyView = policies | stops | days
 
-// What she's typing in reply to a question, and why her last reply was refused.
-pub data Answer { typed: Text = "", refusal: Text = "" }
-
 // A row of the study, and the day on which she wants to watch its policy.
 pub data Choice { row: Size, day: Int }
 
@@ -25,16 +22,15 @@ pub fn App.study_for(edit self, seconds: Size) {
   @study.work(seconds)
 }
 
-// An empty answer keeps the number as it is.
-pub fn App.submit_day_count(edit self, typed: Str) {
+// An empty reply keeps the number as it is.
+fn App.set_day_count(edit self, typed: Str) {
   claim @has_live_day_of(old self)
 
-  @dialog = none
   text = unicode.trim(typed)
   if text.to_int() is some(number) and DayCount.of(number) is some(count) {
     @study.set_day_count(count)
   } else if not text.is_empty() {
-    @dialog = :day_count(Answer { refusal: "That isn't a whole number from 1 to 200." })
+    @ask(:day_count, refusal: "That isn't a whole number from 1 to {max_days}.")
   }
 }
 
@@ -49,14 +45,13 @@ pub fn App.next_study_view(edit self) {
 
 // The box opens even if there's no room, or the name that she goes on to type would act as keys.
 pub fn App.ask_for_name(edit self) {
-  @dialog = :name(Answer { refusal: if @study.is_full() { Refusal.full.reason } else { "" } })
+  @ask(:policy_name, refusal: if @study.is_full() { Refusal.full.reason } else { "" })
 }
 
-pub fn App.keep(edit self, name: Str) {
+fn App.keep(edit self, name: Str) {
   claim @has_live_day_of(old self)
 
-  @dialog = none
-  if @study.keep(name) is some(refusal) { @dialog = :name(Answer { refusal: refusal.reason }) }
+  if @study.keep(name) is some(refusal) { @ask(:policy_name, refusal: refusal.reason) }
 }
 
 pub fn App.drop_selected(edit self) {
