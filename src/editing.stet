@@ -2,8 +2,11 @@
 // from the start.
 part of app
 
-// The route before an edit, and what the edit did to the stops, unless it only changed a field.
-pub data Earlier { route: Route, change: StopChange? }
+// An edit changes either one field, or which stops there are.
+pub type Edit = field | stops(StopChange)
+
+// An edit that can be undone, and the route before it.
+pub data Earlier { route: Route, change: Edit }
 
 // An empty reply keeps the field as it is.
 fn App.set_field(edit self, field: Field, is_new_stop: Bool, typed: Str) {
@@ -14,7 +17,7 @@ fn App.set_field(edit self, field: Field, is_new_stop: Bool, typed: Str) {
       refusal: "That isn't a whole number in the range.",
     )
 
-    if changed != @route() { @change_route(changed, none) }
+    if changed != @route() { @change_route(changed, :field) }
   }
 
   if is_new_stop
@@ -31,7 +34,7 @@ pub fn App.add_stop(edit self) {
 
   // allow(slow-guard): the name is only a few bytes long.
   changed.stops.insert(at, new_stop("Stop {changed.stops.size + 1}"))
-  @change_route(changed, :added(at))
+  @change_route(changed, :stops(:added(at)))
   @select_stop(at)
   @ask(:field(:of_stop(at, :label), is_new_stop: true))
 }
@@ -44,14 +47,14 @@ pub fn App.remove_stop(edit self) {
 
   var changed = copy @route()
   changed.stops.remove(@selected_stop)
-  @change_route(changed, :removed(@selected_stop))
+  @change_route(changed, :stops(:removed(@selected_stop)))
 }
 
 // Leaves the smallest route there can be, to build on.
 pub fn App.clear_route(edit self) {
   cleared = Route { stops: [new_stop("Stop 1"), new_stop("Stop 2")], service: @route().service }
   has_points = @study.rows.any(row => row.trial.policy.has_points())
-  if cleared != @route() or has_points { @change_route(cleared, :cleared) }
+  if cleared != @route() or has_points { @change_route(cleared, :stops(:cleared)) }
   @select_stop(0)
 }
 
@@ -61,33 +64,17 @@ pub fn App.undo(edit self) {
     return
   }
 
-  @start_on(earlier.route, earlier.change, is_undo: true)
+  @start_again(earlier.route, :undone(earlier.change))
 }
 
-fn App.change_route(edit self, changed: Route, change: StopChange?) {
+fn App.change_route(edit self, changed: Route, change: Edit) {
   @history.push(Earlier { route: @route(), change })
   @has_edited = true
-  @start_on(changed, change)
+  @start_again(changed, :made(change))
 }
 
-// The live day and the study move to another route together.
-fn App.start_on(edit self, route: Route, change: StopChange?, is_undo: Bool = false) {
-  var lost = List<LostTurn>()
-  match change {
-    none => @study.change_field(route)
-    some(undone) if is_undo => lost = @study.undo_stops(route, undone)
-    some(made) => lost = @study.change_stops(route, made)
-  }
-
-  @experiment = Experiment.new(route, @day)
-  @policy_changed_at = none
-  @selected_person = 0
-  @selected_day = none
-  @fit_to_stops(lost)
-}
-
-fn App.fit_to_stops(edit self, lost: [LostTurn]) {
-  @select_stop(min(@selected_stop, @route().stops.size - 1))
+// Names each stop where a turning point was dropped, and any kept policies that lost it.
+fn App.lost_turns_warning(self, lost: [LostTurn]) -> Text {
   var sentences = List<Text>()
   for stop, turns in lost.group_by(turn => turn.stop) {
     names = turns.map(turn => "\"{@study.rows[turn.row].name}\"").join(", ")
@@ -97,5 +84,5 @@ fn App.fit_to_stops(edit self, lost: [LostTurn]) {
     )
   }
 
-  if not sentences.is_empty() { @warning = sentences.join(" ") }
+  sentences.join(" ")
 }

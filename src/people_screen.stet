@@ -18,13 +18,11 @@ pub fn show(edit app: App) {
   people = app.experiment.worse_off(app.selected_stop)
   stop = app.route().stops[app.selected_stop].name
   ui.label("{people.size.with_noun("person", "people")} from {stop} worse off", style: look.strong)
-  app.selected_person = ui.table_list(
-    "people",
-    columns,
-    people.size,
-    app.selected_person,
-    (row, column) => { person_cell(app, people[row], column) },
-  )
+  selected = ui.table_list("people", columns, people.size, app.selected_person, (row, column) => {
+    person_cell(app, people[row], column)
+  })
+
+  app.select_person(selected)
 }
 
 fn person_cell(app: App, rider: Size, column: Size) {

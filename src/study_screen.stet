@@ -147,7 +147,7 @@ fn day_list(edit app: App) {
     ui.label(cell.text, style: cell.style, align: :right)
   })
 
-  app.selected_day = if chosen is none and selected == 0 { none } else { order[selected] }
+  app.select_day(if chosen is none and selected == 0 { none } else { order[selected] })
   footer(app, [("↑↓", "select"), ("enter", "watch this day")])
   if order.get(selected) is some(day) and ui.is_pressed(:enter) { app.ask_or_watch(day) }
 }

@@ -6,14 +6,6 @@ pub type StudyView = policies | stops | days
 // A row of the study, and the day on which she wants to watch its policy.
 pub data Choice { row: Size, day: Int }
 
-// Whether the live day, its route and the current policy are all as they were.
-spec fn App.has_live_day_of(self, before: App) -> Bool {
-  identical(@experiment, before.experiment)
-    and @policy() == before.policy()
-    and (@day, @policy_changed_at, @speed, @is_paused)
-      == (before.day, before.policy_changed_at, before.speed, before.is_paused)
-}
-
 pub fn App.is_studying(self) -> Bool { @screen is :study and not @study.is_finished() }
 
 pub fn App.study_for(edit self, seconds: Size) {
@@ -35,7 +27,7 @@ fn App.set_day_count(edit self, typed: Str) {
 }
 
 pub fn App.select_policy(edit self, row: Size) {
-  if row != @selected_policy { @selected_day = none }
+  if row != @selected_policy { @rewind_days() }
   @selected_policy = row
 }
 
@@ -66,7 +58,7 @@ pub fn App.drop_selected(edit self) {
 
   // Another policy is now selected, even if the row is the same.
   @selected_policy = min(@selected_policy, @study.rows.size - 1)
-  @selected_day = none
+  @rewind_days()
 }
 
 pub fn App.ask_or_watch(edit self, day: Int) {
