@@ -7,7 +7,7 @@ import ./comparison { Tally }
 import ./gaps
 import ./look
 import ./policy { Policy }
-import ./track { Cell, Track }
+import ./track { Cell, Strip, Track }
 import ./world { World }
 
 // These are in columns. On a long route, only the ends and the selected stop have room for a name.
@@ -141,8 +141,8 @@ fn draw_crossing(edit frame: Frame, track: Track, column: Int) {
   }
 }
 
-// One line of text beside a stop, and the cell where it starts.
-data Sign { stop: Size, text: Text, start: Cell, width: Size }
+// One line of text beside a stop.
+data Sign { stop: Size, text: Text, strip: Strip }
 
 // `line` counts away from the road. It stays inside a frame that has this many columns.
 fn Sign.new(track: Track, stop: Size, line: Size, take text: Text, columns: Size) -> Sign {
@@ -158,18 +158,12 @@ fn Sign.new(track: Track, stop: Size, line: Size, take text: Text, columns: Size
     (cell.column - 3 - width, cell.row - line)
   }
 
-  Sign { stop, text, start: Cell { column: max(min(column, columns - width), 0), row }, width }
-}
-
-// Whether there would be no blank between it and this many cells from `start` on.
-fn Sign.touches(self, start: Cell, width: Size) -> Bool {
-  start.row == @start.row
-    and start.column <= @start.column + @width
-    and @start.column <= start.column + width
+  start = Cell { column: max(min(column, columns - width), 0), row }
+  Sign { stop, text, strip: Strip { start, width } }
 }
 
 fn Sign.draw(self, edit frame: Frame, style: Style) {
-  frame.put(@start.column, @start.row, @text, style)
+  frame.put(@strip.start.column, @strip.start.row, @text, style)
 }
 
 // A stop's share of the road. The ends always have room for a name, as does one that `is_roomy`.
@@ -194,15 +188,15 @@ fn queue_signs(track: Track, world: World, selected: Size, columns: Size) -> Lis
   var signs = List<Sign>()
   for stop in stops.sorted_by(stop => (stop != selected, -counts[stop])) {
     bare = Sign.new(track, stop, 0, "{counts[stop]}", columns)
-    if not signs.any(other => other.touches(bare.start, bare.width)) { signs.push(bare) }
+    if not signs.any(other => other.strip.touches(bare.strip)) { signs.push(bare) }
   }
 
   // Dots get what's left, within their stop's share, or they'd push its digits over to the next.
   for at in 0..signs.size {
     stop = signs[at].stop
-    for width in reverse signs[at].width..sign_width(track, stop) + 1 {
+    for width in reverse signs[at].strip.width..sign_width(track, stop) + 1 {
       dotted = Sign.new(track, stop, 0, crowd(counts[stop], width), columns)
-      if signs.all(other => other.stop == stop or not other.touches(dotted.start, dotted.width)) {
+      if signs.all(other => other.stop == stop or not other.strip.touches(dotted.strip)) {
         signs[at] = dotted
         break
       }
@@ -238,18 +232,22 @@ fn draw_buses(edit frame: Frame, track: Track, world: World, queues: [Sign]) {
     bus = world.buses[order[at]]
 
     // Part of a load would read as a smaller one.
-    is_covered = taken[at + 1..].any(
-      later => later.row == cell.row and (later.column - cell.column).abs() < bus_width
-    )
+    strip = bus_strip(cell)
+    is_covered = taken[at + 1..].any(later => bus_strip(later).overlaps(strip))
     load = if is_covered { "" } else { "{bus.cabin.riders.size}" }
     label = bus_letter(order[at]) + load.pad_start(3)
     sign = bus_sign(bus, track.arrow(cell))
     text = if cell.row == track.bottom_right.row { sign + label } else { label + sign }
-    frame.put(cell.column - bus_width / 2, cell.row, text, Style {
+    frame.put(strip.start.column, strip.start.row, text, Style {
       color: bus_color(bus),
       reverse: true,
     })
   }
+}
+
+// A bus is drawn with its middle on its cell.
+fn bus_strip(cell: Cell) -> Strip {
+  Strip { start: Cell { ..cell, column: cell.column - bus_width / 2 }, width: bus_width }
 }
 
 // A bus that would touch the queue at an end of the line is drawn just below it.
@@ -259,8 +257,7 @@ fn crossing_cell(track: Track, world: World, bus: Bus, queues: [Sign]) -> Cell {
     bus.seconds_from_stop(world.now),
     world.route.service.seconds_to_turn,
   )
-  start = Cell { ..cell, column: cell.column - bus_width / 2 }
-  if queues.any(sign => sign.touches(start, bus_width)) {
+  if queues.any(sign => sign.strip.touches(bus_strip(cell))) {
     Cell { ..cell, row: cell.row + 1 }
   } else {
     cell
@@ -272,13 +269,12 @@ fn true_place(track: Track, world: World, bus: Bus) -> Int {
   track.approaching(bus.stop, bus.seconds_from_stop(world.now), drive)
 }
 
-// The nearest cell at or behind `place` that has room for a bus. On a full road, they overlap.
+// The nearest cell at or behind `place` where a bus would touch no other. On a full road, they
+// overlap.
 fn free_cell(track: Track, place: Int, taken: [Cell]) -> Cell {
   for back in 0..track.cells.size {
     cell = track.cells[(place - back).floor_mod(track.cells.size)]
-    if taken.all(other => other.row != cell.row or (other.column - cell.column).abs() > bus_width) {
-      return cell
-    }
+    if not taken.any(other => bus_strip(other).touches(bus_strip(cell))) { return cell }
   }
 
   track.cells[place]

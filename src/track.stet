@@ -3,6 +3,21 @@
 
 pub data Cell { column: Int, row: Int }
 
+// The cells that one line of text takes up.
+pub data Strip { start: Cell, width: Size }
+
+// Whether drawing one would hide some of the other.
+pub fn Strip.overlaps(self, other: Strip) -> Bool { @is_nearer_than(0, other) }
+
+// Whether there would be no blank between them, so that they could be read as one.
+pub fn Strip.touches(self, other: Strip) -> Bool { @is_nearer_than(1, other) }
+
+fn Strip.is_nearer_than(self, blanks: Size, other: Strip) -> Bool {
+  @start.row == other.start.row
+    and other.start.column < @start.column + @width + blanks
+    and @start.column < other.start.column + other.width + blanks
+}
+
 pub type Track {
   pub readonly top_left: Cell,
   pub readonly bottom_right: Cell,

@@ -25,3 +25,20 @@ test "a turning bus crosses the inside of the loop" {
   expect track(6).crossing_to(5, 0, 45) == Cell { column: 10, row: 3 }
   expect track(6).crossing_to(1, 0, 45) == Cell { column: 10, row: 1 }
 }
+
+test "strips overlap if they share a cell, and touch if there's no blank between them" {
+  (column, row, overlaps, touches) = each(
+    (7, 0, false, false),
+    (8, 0, false, true),
+    (9, 0, true, true),
+    (14, 0, true, true),
+    (15, 0, false, true),
+    (16, 0, false, false),
+    (10, 1, false, false),
+  )
+
+  wide = Strip { start: Cell { column: 10, row: 0 }, width: 5 }
+  narrow = Strip { start: Cell { column, row }, width: 2 }
+  expect wide.overlaps(narrow) == overlaps and narrow.overlaps(wide) == overlaps
+  expect wide.touches(narrow) == touches and narrow.touches(wide) == touches
+}
