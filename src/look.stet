@@ -29,6 +29,9 @@ pub fn initials(marks: Marks) -> List<Run> {
   })
 }
 
+// The letters start again after Z.
+pub fn bus_letter(number: Size) -> Text { "{Char(u8('A' + number % 26))}" }
+
 pub fn threshold(policy: Policy, which: Threshold) -> Text {
   match which {
     :max_hold => "Hold for at most {span(policy.max_hold)}"

@@ -1,7 +1,10 @@
 import ./desk { Desk, left, right, squeezed }
 import ./helpers { hexagon, long_route }
+import ./loop_signs { dots }
 import ./policy { Measure }
 import ./route { BusCount, PerHour, Route, Service, Stop, new_stop }
+import ./track { Cell, Track }
+import ./world { World }
 
 // Bus A loses a minute at stop 0, and bus B is held at stop 4 from time 100.
 fn world_with_a_hold(policy: Policy) -> World {
@@ -16,7 +19,7 @@ test "a loop shows its buses and their loads, the queues, and the gaps of a bus 
   policy.toggle(:hold, 4)
   world = world_with_a_hold(policy)
   frame = session.render((edit provider) => with ui.View = edit provider {
-    one_copy("Yours", world, policy, 0)
+    one_copy("Yours", Scene { world, policy, selected: 0 })
   })
 
   // A is 50 seconds around the loop of 600, and B is 400.
@@ -338,7 +341,7 @@ fn Desk.scraps_of_buses(edit self) -> Text {
   highlighted = ui.highlighted_text(@frame())
   var scraps = highlighted.lines()[1..].join("\n")  // The first line has the screen's number.
   for number, bus in @app.experiment.baseline.buses {
-    scraps = scraps.replace(bus_letter(number) + "{bus.cabin.riders.size}".pad_start(3), "")
+    scraps = scraps.replace(look.bus_letter(number) + "{bus.cabin.riders.size}".pad_start(3), "")
   }
 
   scraps
