@@ -1,23 +1,8 @@
 // What a policy's finished days add up to. The days are in order, from day 1.
+part figures_terms
+
 import ./comparison { Comparison, Tally }
 import ./look
-
-spec fn is_sum_of(sum: Tally, parts: [Tally]) -> Bool {
-  sum.riders == parts.sum(each => each.riders)
-    and sum.yours.waiting == parts.sum(each => each.yours.waiting)
-    and sum.yours.riding == parts.sum(each => each.yours.riding)
-    and sum.baseline.waiting == parts.sum(each => each.baseline.waiting)
-    and sum.baseline.riding == parts.sum(each => each.baseline.riding)
-    and sum.better.riders == parts.sum(each => each.better.riders)
-    and sum.better.large_changes == parts.sum(each => each.better.large_changes)
-    and sum.better.seconds == parts.sum(each => each.better.seconds)
-    and sum.worse.riders == parts.sum(each => each.worse.riders)
-    and sum.worse.large_changes == parts.sum(each => each.worse.large_changes)
-    and sum.worse.seconds == parts.sum(each => each.worse.seconds)
-    and sum.left_behind_alone == parts.sum(each => each.left_behind_alone)
-    and sum.left_behind == parts.sum(each => each.left_behind)
-    and sum.put_off == parts.sum(each => each.put_off)
-}
 
 fn total(tallies: [Tally]) -> Tally {
   claim is_sum_of(result, tallies)

@@ -167,8 +167,6 @@ fn World.crossing_spot(self, bus: Bus) -> Spot {
   }
 }
 
-pub spec fn World.riders(self) -> [Rider] { @trips.map(trip => trip.rider) }
-
 // Runs one second, in which these people turn up.
 pub fn World.step(edit self, newcomers: [Rider], policy: Policy) {
   proved require every rider in newcomers { rider.appeared == @now }

@@ -46,6 +46,8 @@ spec fn World.true_position(self, bus: Bus) -> Int {
   (@stop_positions[bus.stop] - seconds_left).floor_mod(@length)
 }
 
+pub spec fn World.riders(self) -> [Rider] { @trips.map(trip => trip.rider) }
+
 spec fn is_found_once(person: Size, place: Place, platforms: [Platform], buses: [Bus]) -> Bool {
   match place {
     :waiting_at(stop) =>
