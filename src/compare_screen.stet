@@ -3,6 +3,7 @@ import extra/term_ui as ui
 import extra/tui { Run, Style }
 import ./app { App }
 import ./comparison { Side, Tally, large_change }
+import ./figures
 import ./look { cell }
 import ./policy { Marks, Policy }
 
@@ -65,7 +66,7 @@ fn tally_row(name: Str, marks: Marks, tally: Tally) {
 }
 
 fn time_cells(baseline: Int, yours: Int, riders: Int) -> List<Run> {
-  change = look.average_change(baseline, yours, riders)
+  change = figures.average_change(baseline, yours, riders)
   [
     cell(look.average(baseline, riders), 7),
     cell(look.average(yours, riders), 6),

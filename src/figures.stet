@@ -1,8 +1,8 @@
-// What a policy's finished days add up to. The days are in order, from day 1.
+// What a policy's finished days add up to, and how averages are rounded. The days are in order,
+// from day 1.
 part figures_terms
 
 import ./comparison { Comparison, Tally }
-import ./look
 
 fn total(tallies: [Tally]) -> Tally {
   claim is_sum_of(result, tallies)
@@ -35,6 +35,14 @@ pub fn days_hurt(days: [Comparison]) -> Int {
   days.count(day => day.overall.yours.whole_trip() > day.overall.baseline.whole_trip())
 }
 
+// Rounds to the nearest second.
+pub fn per_rider(seconds: Int, riders: Int) -> Int { (seconds + riders / 2) / riders }
+
+// This is between the rounded averages, so that it agrees with them when they're shown beside it.
+pub fn average_change(baseline: Int, yours: Int, riders: Int) -> Int {
+  if riders == 0 { 0 } else { per_rider(yours, riders) - per_rider(baseline, riders) }
+}
+
 // The seconds that a policy adds to each average. Each is rounded by itself, so the wait and the
 // ride needn't add up to the trip.
 pub data Changes { wait: Int, ride: Int, trip: Int }
@@ -42,9 +50,9 @@ pub data Changes { wait: Int, ride: Int, trip: Int }
 pub fn changes(tally: Tally) -> Changes {
   Tally { baseline, yours, riders, .. } = tally
   Changes {
-    wait: look.average_change(baseline.waiting, yours.waiting, riders),
-    ride: look.average_change(baseline.riding, yours.riding, riders),
-    trip: look.average_change(baseline.whole_trip(), yours.whole_trip(), riders),
+    wait: average_change(baseline.waiting, yours.waiting, riders),
+    ride: average_change(baseline.riding, yours.riding, riders),
+    trip: average_change(baseline.whole_trip(), yours.whole_trip(), riders),
   }
 }
 

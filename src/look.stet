@@ -1,6 +1,7 @@
 // The styles and wording that the screens share.
 import extra/term_ui as ui
 import extra/tui { Color, Run, Style }
+import ./figures
 import ./policy { Marks, Measure, Policy, Threshold }
 
 pub const plain = Style {}
@@ -63,16 +64,8 @@ pub fn for_change(seconds: Int) -> Style {
   if seconds < 0 { gain } else if seconds > 0 { loss } else { muted }
 }
 
-// Rounds to the nearest second.
-fn per_rider(seconds: Int, riders: Int) -> Int { (seconds + riders / 2) / riders }
-
 pub fn average(seconds: Int, riders: Int) -> Text {
-  if riders == 0 { "·" } else { span(per_rider(seconds, riders)) }
-}
-
-// This is between the rounded averages, so that it agrees with them when they're shown beside it.
-pub fn average_change(baseline: Int, yours: Int, riders: Int) -> Int {
-  if riders == 0 { 0 } else { per_rider(yours, riders) - per_rider(baseline, riders) }
+  if riders == 0 { "·" } else { span(figures.per_rider(seconds, riders)) }
 }
 
 pub fn count(riders: Int) -> Text {

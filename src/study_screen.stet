@@ -13,6 +13,10 @@ import ./study { Study }
 // The study works for this long between frames, which is about as long as a key has to wait.
 const work_time = 20ms
 
+// The most work between two readings of the clock, in simulated seconds times the square of the
+// route's size. That's about a minute of the sample route, and takes a small part of `work_time`.
+const work_per_reading = 20_000
+
 const rows_per_page = 5
 
 // The widest figure sets each column's width, so that none is ever cut short.
@@ -37,7 +41,7 @@ pub fn work(edit app: App) {
   // A second's cost grows with the square of the stops and of the buses, so the clock is read more
   // often on a large route.
   size = app.route().stops.size + app.route().service.buses
-  seconds = max(20_000 / size / size, 1)
+  seconds = max(work_per_reading / size / size, 1)
   deadline = Clock.monotonic() + work_time
   while not app.study.is_finished() and Clock.monotonic() < deadline { app.study_for(seconds) }
 }

@@ -14,6 +14,8 @@ pub type Trial {
   // The finished days, from day 1 on.
   pub readonly days: List<Comparison> = [],
   unfinished: Experiment? = none,
+  // The time at which each finished day ended, so that the claim below can say how long to play it
+  // for. The program doesn't store this.
   ends: ProofOnly<List<Size>> = proof_only([]),
 }
   // Each day's figures are those of playing it from its start until everyone has arrived, on this
