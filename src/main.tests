@@ -45,17 +45,27 @@ test "it says so if there's no terminal" {
   expect main() == 1 and Log.lines.any(line => line.contains("can't use the terminal"))
 }
 
-// Renames the first stop.
-const rename = "4\rFerry\r"
-
-fn first_saved_stop() -> Text { RouteFile.open("route.json").saved.stops[0].name }
-
 // What the terminal was showing when the program put it back.
 fn last_screen() -> Text {
   var pane = tui.Pane.new(80, 24, 0)
   _ = pane.push(Stdout.out.cut_bytes("\x1b[?1049l").0)
   pane.frame(0).text()
 }
+
+test "README.md's first try gives the row that it shows" {
+  run_as_written()
+  Stdin.after(1s, "Hr+++")
+  Stdin.after(5s, "2")
+  Stdin.after(6s, "q")
+  expect main() == 0 and last_screen().contains("all arrived")
+  expect squeezed(last_screen())
+    .contains("Everyone 3906 7:25 1:50 -5:35 11:19 12:28 +1:09 2592 1283 2:13")
+}
+
+// Renames the first stop.
+const rename = "4\rFerry\r"
+
+fn first_saved_stop() -> Text { RouteFile.open("route.json").saved.stops[0].name }
 
 // Runs the program on route.json, and does something outside it after this long.
 fn run_with_outsider<T, E>(delay: Duration, act: fn() -> T fails E) -> (u8, T) {
